@@ -1,0 +1,105 @@
+// The collection, and every way in which it can change.
+import json { Json }
+import ./coins { Coin, Face }
+import ./dies { Die, DieId, Pick, Side, Telltale }
+
+pub type Refusal = no_such_die | no_such_coin | die_in_use
+
+pub type Collection {
+  pub readonly series: Text,
+  pub readonly dies: Map<DieId, Die>,
+  pub readonly coins: List<Coin>,
+  pub readonly next_coin: Int,
+  next_die: Int,
+}
+  // A coin always joins exactly one front to one back, and both are on the diagram.
+  claim every coin in @coins {
+    fits(@dies, coin.front, :front) and fits(@dies, coin.back, :back)
+  }
+  // No number or id is ever given out twice.
+  claim every at in 1..@coins.size { @coins[at - 1].number < @coins[at].number }
+  claim every coin in @coins { coin.number < @next_coin }
+  claim every id, _ in @dies { Int(id) < @next_die }
+
+pub Collection is Json
+
+// A die stands while it's on the diagram in its own right, and not merged into another.
+fn stands(all_dies: Map<DieId, Die>, id: DieId, side: Side) -> Bool {
+  all_dies.get(id) is some(die) and die.side == side and die.merged_into is none
+}
+
+fn fits(all_dies: Map<DieId, Die>, face: Face, side: Side) -> Bool {
+  stands(all_dies, face.die, side)
+}
+
+pub fn Collection.new(series: Str) -> Collection {
+  Collection { series, dies: Map(), coins: [], next_coin: 1, next_die: 1 }
+}
+
+pub fn Collection.has_standing(self, id: DieId, side: Side) -> Bool { stands(@dies, id, side) }
+
+pub fn Collection.accepts(self, pick: Pick, side: Side) -> Bool {
+  match pick {
+    :known(id) => @has_standing(id, side)
+    :fresh(_) => true
+  }
+}
+
+// Adds a coin, along with whichever of its dies are fresh.
+pub fn Collection.keep(edit self, front: Pick, back: Pick) -> Coin {
+  claim succeeds == (old @accepts(front, :front) and old @accepts(back, :back))
+  claim if fails { identical(self, old self) } else { @coins == old @coins + [result] }
+  claim if succeeds and front is :known(id) { result.front.die == id }
+  claim if succeeds and back is :known(id) { result.back.die == id }
+  claim every id, die in old @dies { @dies.get(id) == die }
+
+  if not (@accepts(front, :front) and @accepts(back, :back)) { fail Refusal.no_such_die }
+  front_die = @admit(front, :front)
+  back_die = @admit(back, :back)
+  coin = Coin { number: @next_coin, front: Face { die: front_die }, back: Face { die: back_die } }
+  @coins.push(coin)
+  @next_coin += 1
+  coin
+}
+
+fn Collection.admit(edit self, pick: Pick, side: Side) -> DieId {
+  match pick {
+    :known(id) => id
+    :fresh(telltale) => {
+      id = DieId(@next_die)
+      @dies[id] = Die { side, telltale }
+      @next_die += 1
+      id
+    }
+  }
+}
+
+pub fn Collection.rename(edit self, id: DieId, telltale: Telltale) {
+  claim @coins == old @coins
+  claim if succeeds { @dies.get(id)?.telltale == telltale }
+
+  die = @dies.get(id) else fail Refusal.no_such_die
+  @dies[id] = Die { ..die, telltale }
+}
+
+pub fn Collection.write_note(edit self, number: Int, note: Str) {
+  at = @coins.find_where(coin => coin.number == number) else fail Refusal.no_such_coin
+  @coins[at].note = note
+}
+
+pub fn Collection.remove_coin(edit self, number: Int) {
+  claim every coin in old @coins { @coins.has(coin) == (coin.number != number) }
+
+  at = @coins.find_where(coin => coin.number == number) else fail Refusal.no_such_coin
+  _ = @coins.remove(at)
+}
+
+pub fn Collection.is_in_use(self, id: DieId) -> Bool { @coins.any(coin => coin.is_from(id)) }
+
+pub fn Collection.remove_die(edit self, id: DieId) {
+  claim @coins == old @coins
+
+  if not @dies.has(id) { fail Refusal.no_such_die }
+  if @is_in_use(id) { fail Refusal.die_in_use }
+  _ = @dies.swap_remove(id)
+}

@@ -1,0 +1,45 @@
+// A die is one of the two stamps that a penny was struck between.
+import json { Json }
+
+pub const max_name_length = 28
+
+pub type DieId = distinct Int
+
+pub table Side | title: Str {
+  front        | "Front"
+  back         | "Back"
+}
+
+pub type Name = Text where 1 <= it.char_count() <= max_name_length
+
+pub table Flaw | label: Str {
+  crack        | "Crack"
+  pellet       | "Pellet"
+  ring         | "Ring"
+  cross        | "Cross"
+  crescent     | "Crescent"
+  wedge        | "Wedge"
+}
+
+// Where a flaw is, as a square of a three by three grid that's laid over the die.
+pub table Spot | label: Str     | column: Int | row: Int {
+  top_left     | "Top left"     | -1          | -1
+  top          | "Top"          | 0           | -1
+  top_right    | "Top right"    | 1           | -1
+  left         | "Left"         | -1          | 0
+  middle       | "Middle"       | 0           | 0
+  right        | "Right"        | 1           | 0
+  bottom_left  | "Bottom left"  | -1          | 1
+  bottom       | "Bottom"       | 0           | 1
+  bottom_right | "Bottom right" | 1           | 1
+}
+
+// What the collector knows a die by.
+pub data Telltale { name: Name, flaw: Flaw = :crack, spot: Spot = :top }
+
+// A die that's merged into another is kept, so that the merge can be undone at any time.
+pub data Die { side: Side, telltale: Telltale, merged_into: DieId? = none }
+pub Die is Json
+
+// One die of a coin in the hand. A fresh one isn't in the collection until the coin is kept.
+pub type Pick = known(DieId) | fresh(Telltale)
