@@ -1,10 +1,41 @@
 import json { Json }
 import ./dies { DieId }
 
-// One side of a coin.
-pub data Face { die: DieId }
+// One side of a coin. `earlier` has the dies that merges have taken it from, oldest first, which is
+// how it finds its way back.
+pub data Face { die: DieId, earlier: List<DieId> = [] }
+
+pub fn Face.original(self) -> DieId { @earlier.first() else @die }
+
+fn Face.merged(self, gone: DieId, kept: DieId) -> Face {
+  if @die == gone { Face { die: kept, earlier: @earlier + [gone] } } else { self }
+}
+
+fn Face.unmerged(self, restored: DieId) -> Face {
+  at = @earlier.find(restored) else return self
+  Face { die: restored, earlier: @earlier[..at] }
+}
 
 pub data Coin { key number: Int, front: Face, back: Face, note: Text = "" }
 pub Coin is Json
 
 pub fn Coin.is_from(self, die: DieId) -> Bool { @front.die == die or @back.die == die }
+
+// Whether a merge has taken this coin from that die.
+pub fn Coin.was_from(self, die: DieId) -> Bool { @front.earlier.has(die) or @back.earlier.has(die) }
+
+pub fn Coin.merged(self, gone: DieId, kept: DieId) -> Coin {
+  Coin { ..self, front: @front.merged(gone, kept), back: @back.merged(gone, kept) }
+}
+
+pub fn Coin.unmerged(self, restored: DieId) -> Coin {
+  Coin { ..self, front: @front.unmerged(restored), back: @back.unmerged(restored) }
+}
+
+// What makes a coin the same coin, wherever merges have moved it.
+pub spec fn is_same_coin(a: Coin, b: Coin) -> Bool {
+  a.number == b.number
+    and a.note == b.note
+    and a.front.original() == b.front.original()
+    and a.back.original() == b.back.original()
+}

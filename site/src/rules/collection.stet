@@ -1,9 +1,9 @@
 // The collection, and every way in which it can change.
 import json { Json }
-import ./coins { Coin, Face }
+import ./coins { Coin, Face, is_same_coin }
 import ./dies { Die, DieId, Pick, Side, Telltale }
 
-pub type Refusal = no_such_die | no_such_coin | die_in_use
+pub type Refusal = no_such_die | no_such_coin | die_in_use | not_mergeable
 
 pub type Collection {
   pub readonly series: Text,
@@ -13,6 +13,7 @@ pub type Collection {
   next_die: Int,
 }
   // A coin always joins exactly one front to one back, and both are on the diagram.
+  // allow(slow-guard): The inner loop is over one coin's merges, which are few.
   claim every coin in @coins {
     fits(@dies, coin.front, :front) and fits(@dies, coin.back, :back)
   }
@@ -28,8 +29,12 @@ fn stands(all_dies: Map<DieId, Die>, id: DieId, side: Side) -> Bool {
   all_dies.get(id) is some(die) and die.side == side and die.merged_into is none
 }
 
+fn is_merged(all_dies: Map<DieId, Die>, id: DieId, side: Side) -> Bool {
+  all_dies.get(id) is some(die) and die.side == side and die.merged_into is not none
+}
+
 fn fits(all_dies: Map<DieId, Die>, face: Face, side: Side) -> Bool {
-  stands(all_dies, face.die, side)
+  stands(all_dies, face.die, side) and face.earlier.all(id => is_merged(all_dies, id, side))
 }
 
 pub fn Collection.new(series: Str) -> Collection {
@@ -82,6 +87,67 @@ pub fn Collection.rename(edit self, id: DieId, telltale: Telltale) {
   @dies[id] = Die { ..die, telltale }
 }
 
+pub fn Collection.can_merge(self, gone: DieId, kept: DieId) -> Bool {
+  side = @dies.get(gone)?.side else return false
+  gone != kept and @has_standing(gone, side) and @has_standing(kept, side)
+}
+
+// Moves every coin of `gone` to `kept`, and takes `gone` off the diagram.
+pub fn Collection.merge(edit self, gone: DieId, kept: DieId) {
+  claim succeeds == old @can_merge(gone, kept)
+  claim if fails { identical(self, old self) }
+
+  // Merging never loses a coin.
+  claim @coins.size == old @coins.size
+  claim every at, coin in old @coins { is_same_coin(@coins[at], coin) }
+
+  // The coins of `gone` move, and no others do.
+  claim if succeeds {
+    every at, coin in old @coins {
+      @coins[at].front.die == (if coin.front.die == gone { kept } else { coin.front.die })
+        and @coins[at].back.die == (if coin.back.die == gone { kept } else { coin.back.die })
+    }
+  }
+
+  if not @can_merge(gone, kept) { fail Refusal.not_mergeable }
+  @dies[gone] = Die { ..@dies[gone], merged_into: kept }
+  @coins = @coins.map(coin => coin.merged(gone, kept))
+}
+
+// Undoes a merge, however long ago it was. Coins that were kept since then stay where they are.
+pub fn Collection.unmerge(edit self, restored: DieId) {
+  claim succeeds == (old @dies.get(restored) is some(was) and was.merged_into is not none)
+  claim if fails { identical(self, old self) }
+  claim @coins.size == old @coins.size
+  claim every at, coin in old @coins { is_same_coin(@coins[at], coin) }
+
+  // Each coin that began on this die returns to it.
+  claim if succeeds {
+    every coin in @coins {
+      (coin.front.original() != restored or coin.front.die == restored)
+        and (coin.back.original() != restored or coin.back.die == restored)
+    }
+  }
+
+  claim every at, coin in old @coins { coin.was_from(restored) or @coins[at] == coin }
+
+  die = copy (@dies.get(restored) else fail Refusal.no_such_die)
+  if die.merged_into is none { fail Refusal.no_such_die }
+  @dies[restored] = Die { ..die, merged_into: none }
+  @coins = @coins.map(coin => coin.unmerged(restored))
+}
+
+// Any merge can be undone, and that leaves the collection just as it was.
+pub fn unmerge_undoes_merge(before: Collection, gone: DieId, kept: DieId) -> Bool {
+  require before.can_merge(gone, kept)
+  claim succeeds and result
+
+  var after = copy before
+  after.merge(gone, kept)
+  after.unmerge(gone)
+  after == before
+}
+
 pub fn Collection.write_note(edit self, number: Int, note: Str) {
   at = @coins.find_where(coin => coin.number == number) else fail Refusal.no_such_coin
   @coins[at].note = note
@@ -94,7 +160,10 @@ pub fn Collection.remove_coin(edit self, number: Int) {
   _ = @coins.remove(at)
 }
 
-pub fn Collection.is_in_use(self, id: DieId) -> Bool { @coins.any(coin => coin.is_from(id)) }
+pub fn Collection.is_in_use(self, id: DieId) -> Bool {
+  @coins.any(coin => coin.is_from(id) or coin.was_from(id))
+    or @dies.any((_, die) => die.merged_into == id)
+}
 
 pub fn Collection.remove_die(edit self, id: DieId) {
   claim @coins == old @coins
