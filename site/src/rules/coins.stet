@@ -1,5 +1,5 @@
 import json { Json }
-import ./dies { DieId }
+import ./dies { DieId, Side }
 
 // One side of a coin. `earlier` has the dies that merges have taken it from, oldest first, which is
 // how it finds its way back.
@@ -18,6 +18,14 @@ fn Face.unmerged(self, restored: DieId) -> Face {
 
 pub data Coin { key number: Int, front: Face, back: Face, note: Text = "" }
 pub Coin is Json
+
+pub fn Coin.die(self, side: Side) -> DieId {
+  if side == :front { @front.die } else { @back.die }
+}
+
+pub fn Coin.joins(self, front: DieId, back: DieId) -> Bool {
+  @front.die == front and @back.die == back
+}
 
 pub fn Coin.is_from(self, die: DieId) -> Bool { @front.die == die or @back.die == die }
 
