@@ -1,0 +1,53 @@
+import ./dies { Telltale }
+import ./sample { sample_collection }
+
+type Label = Int where 1 <= it <= 7
+
+// Fronts and backs are labeled separately, so (1, 1) is a coin from two dies.
+fn collect(pairs: [(Label, Label)]) -> Collection {
+  var made = Collection("Test"), fronts = Map<Int, Pick>(), backs = Map<Int, Pick>()
+  fresh = Pick.fresh(Telltale { name: "Die" })
+  for (front, back) in pairs {
+    coin = made.keep(fronts.get(front) else fresh, backs.get(back) else fresh)
+    fronts[front] = :known(coin.front.die)
+    backs[back] = :known(coin.back.die)
+  }
+
+  made
+}
+
+fn top_of(ladder: Ladder, id: DieId) -> Int {
+  ladder.seats.first_where(seat => seat.pick == :known(id))?.top else panic("it has no seat")
+}
+
+expect [0, 25, 26, 27, 702].map(letter_at) == ["A", "Z", "AA", "AB", "AAA"]
+
+test "the sample has three chains" {
+  counts = arrange(sample_collection())
+    .map(it => (it.letter else "", it.die_count(:front), it.die_count(:back), it.coin_count))
+  expect counts == [("A", 2, 2, 4), ("B", 3, 4, 6), ("C", 2, 1, 2), ("", 0, 0, 0)]
+}
+
+test "a zigzag with dead ends has no crossing lines, though it was collected out of order" {
+  owned = collect([(3, 3), (1, 1), (2, 2), (4, 3), (2, 7), (2, 1), (5, 2), (3, 2), (4, 4)])
+  ladder = copy arrange(owned)[0]
+  lines = owned.coins.map(coin => (top_of(ladder, coin.front.die), top_of(ladder, coin.back.die)))
+  expect not lines.any(a => lines.any(b => a.0 < b.0 and a.1 > b.1))
+}
+
+test "every die has one seat, on its own side and clear of the rest" (pairs: List<(Label, Label)>) {
+  var owned = collect(pairs)
+  if not pairs.is_empty() { owned.remove_coin(1) }
+  arranged = arrange(owned)
+  seats = arranged.flat_map(ladder => ladder.seats)
+  expect seats.size == owned.dies.size
+  expect owned.dies.all((id, die) => seats.any(it => it.pick == :known(id) and it.side == die.side))
+  for ladder in arranged {
+    for seat in ladder.seats {
+      expect 0 <= seat.top <= ladder.height() - marker_steps
+      expect ladder.seats.count(
+        it => it.side == seat.side and (it.top - seat.top).abs() < marker_steps
+      ) == 1
+    }
+  }
+}
