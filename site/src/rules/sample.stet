@@ -4,7 +4,7 @@ import ./dies { DieId, Flaw, Name, Pick, Spot, Telltale }
 
 table SampleDie | called: Name    | flaw: Flaw | spot: Spot {
   cracked_crown | "Cracked crown" | :crack     | :top
-  ringed_eye    | "Ringed eye"    | :ring      | :middle
+  ring_nose     | "Ring nose"     | :ring      | :middle
   long_curl     | "Long curl"     | :crescent  | :left
   split_chin    | "Split chin"    | :crack     | :bottom
   pearl_earring | "Pearl earring" | :pellet    | :right
@@ -24,7 +24,7 @@ const sample_coins: List<(SampleDie, SampleDie, Text)> = [
   (:long_curl, :hollow_heart, "Full flan, old toning"),
   (:cracked_crown, :stray_pellet, "Weak on the face"),
   (:split_chin, :low_moon, "Spring fair, £45"),
-  (:ringed_eye, :stray_pellet, "Sharp portrait"),
+  (:ring_nose, :stray_pellet, "Sharp portrait"),
   (:chipped_crown, :rim_crack, "Could this be Cracked crown, later in its life?"),
   (:long_curl, :low_moon, ""),
   (:cracked_crown, :broken_arm, "Clipped"),
