@@ -17,4 +17,10 @@
   --radius: 0.875rem;
 }
 
-body { background: var(--paper) }
+.app { display: flex; flex-direction: column; height: 100dvh; background: var(--paper) }
+.tabletop { flex: 1; min-width: 0; overflow-y: auto; padding: 1rem 0.625rem; container-type: inline-size }
+.tabletop > * { max-width: 46rem; margin-inline: auto }
+
+.masthead { text-align: center }
+.masthead h1 { font-size: clamp(1.6rem, 5cqw, 2.4rem); line-height: 1.15; overflow-wrap: anywhere }
+.masthead p { margin-top: 0.2rem; color: var(--soft-ink); font-weight: 600 }

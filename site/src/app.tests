@@ -1,7 +1,18 @@
-import test_tabs { css, open_tab }
+import test_tabs { open_tab }
+import ./helpers { drawn_lines, sample_lines, sample_totals, text_of, totals }
 
-test "each die is drawn with its telltale" with test_tabs {
+with test_tabs
+
+test "the diagram has a line for each pair that's owned, and counts the coins" {
   tab = open_tab("/")
-  expect tab.count(css(".die-art.front")) == 7 and tab.count(css(".die-art.back")) == 7
-  expect tab.count(css("[data-flaw=crack]")) == 4
+  expect drawn_lines(tab) == sample_lines
+  expect totals(tab) == sample_totals
+  expect text_of(tab, ".band h2") == "Chain A 4 coins | Chain B 6 coins | Chain C 2 coins"
+  expect text_of(tab, ".count") == "×2"
+}
+
+test "each die is drawn with its telltale" {
+  tab = open_tab("/")
+  expect text_of(tab, ".marker:has([data-flaw=crack])")
+    == "Cracked crown | Broken arm | Split chin | Rim crack"
 }

@@ -50,6 +50,13 @@ pub fn Collection.accepts(self, pick: Pick, side: Side) -> Bool {
   }
 }
 
+pub fn Collection.telltale(self, pick: Pick) -> Telltale {
+  match pick {
+    :known(id) => @dies[id].telltale
+    :fresh(telltale) => telltale
+  }
+}
+
 // Adds a coin, along with whichever of its dies are fresh.
 pub fn Collection.keep(edit self, front: Pick, back: Pick) -> Coin {
   claim succeeds == (old @accepts(front, :front) and old @accepts(back, :back))

@@ -13,6 +13,10 @@ pub data Seat { pick: Pick, side: Side, top: Int }
 // The ladder with no letter holds the dies that have no coin.
 pub data Ladder { letter: Text?, seats: List<Seat> = [], coin_count: Int = 0 }
 
+pub fn Ladder.title(self) -> Text {
+  if @letter is some(letter) { "Chain {letter}" } else { "No coin yet" }
+}
+
 pub fn Ladder.has(self, pick: Pick) -> Bool { @seats.any(seat => seat.pick == pick) }
 
 pub fn Ladder.die_count(self, side: Side) -> Int { @seats.count(seat => seat.side == side) }

@@ -1,0 +1,37 @@
+// These read the page back as someone looking at it would.
+import test_tabs { BrowserTab, css }
+
+pub const sample_totals = "12 coins · 14 dies · 3 chains"
+
+pub const sample_lines: List<Text> = [
+  "Chipped crown + Rim crack",
+  "Collar cross + Rim crack",
+  "Cracked crown + Broken arm",
+  "Cracked crown + Stray pellet",
+  "Long curl + Hollow heart",
+  "Long curl + Low moon",
+  "Pearl earring + Little cross",
+  "Pearl earring + Wedge foot",
+  "Ring nose + Stray pellet",
+  "Split chin + Low moon",
+  "Split chin + Wedge foot",
+]
+
+pub fn text_of(tab: BrowserTab, selector: Str) -> Text { tab.texts(css(selector)).join(" | ") }
+
+pub fn totals(tab: BrowserTab) -> Text { text_of(tab, ".totals") }
+
+// Follows each drawn line to the markers that are level with its two ends.
+pub fn drawn_lines(tab: BrowserTab, selector: Str = ".line") -> List<Text> {
+  found = List.filled_by(tab.count(css(selector)), at => {
+    path = tab.attribute(css("{selector}:nth-of-type({at + 1})"), "d") else panic("it has no path")
+    words = path.words().list()
+    "{name_at(tab, "front", words[2])} + {name_at(tab, "back", words[words.size - 1])}"
+  })
+
+  found.sorted()
+}
+
+fn name_at(tab: BrowserTab, side: Str, top: Str) -> Text {
+  text_of(tab, ".marker.{side}[style*='--top: {top};']")
+}

@@ -1,0 +1,102 @@
+/* Each part is given a --top or a --height in steps, and this sheet decides how long a step is. */
+.diagram {
+  --step: 2rem;
+  --die-size: 5rem;
+  --rail-width: 40%;
+  --line-inset: calc(var(--rail-width) / 2 + var(--die-size) / 2 - 6px);
+  --glide: 450ms ease-in-out;
+  position: relative;
+  isolation: isolate;
+  height: calc(var(--height) * var(--step));
+}
+
+.band {
+  position: absolute;
+  inset: calc(var(--top) * var(--step) + 0.75rem) 0 auto;
+  height: calc(var(--height) * var(--step) - 0.75rem);
+  padding: 0.65rem 1.1rem;
+  border: 2px solid var(--rule);
+  border-radius: 1.5rem;
+  background: white;
+  transition: top var(--glide), height var(--glide);
+}
+.band.loose { border-style: dashed; background: none }
+.band h2 { display: flex; justify-content: space-between; margin: 0; font: 700 1.3rem/1.1 var(--font-heading) }
+.band small { align-self: center; font: 600 1rem var(--font-sans); color: var(--soft-ink) }
+
+.rails { display: flex; justify-content: space-between; margin-block: 0.6rem -0.5rem; color: var(--soft-ink) }
+.rails span { width: 40%; font-weight: 700; letter-spacing: 0.12em; text-align: center; text-transform: uppercase }
+
+.lines {
+  position: absolute;
+  top: calc(var(--die-size) / 2);
+  left: var(--line-inset);
+  width: calc(100% - 2 * var(--line-inset));
+  height: 100%;
+  overflow: visible;
+  pointer-events: none;
+}
+.lines path { fill: none; vector-effect: non-scaling-stroke; transition: d var(--glide) }
+.line { stroke: var(--ink); stroke-width: 4 }
+.line.several { stroke-width: 8 }
+
+.tag {
+  position: absolute;
+  top: calc(var(--top) * var(--step) + var(--die-size) / 2);
+  left: 50%;
+  translate: -50% -50%;
+  padding: 0.1rem 0.6rem;
+  border: 2px solid white;
+  border-radius: 1rem;
+  background: var(--ink);
+  color: white;
+  font-weight: 700;
+  pointer-events: none;
+  transition: top var(--glide);
+}
+
+.marker {
+  position: absolute;
+  top: calc(var(--top) * var(--step));
+  width: var(--rail-width);
+  display: flex;
+  flex-direction: column;
+  align-items: center;
+  gap: 0.2rem;
+  padding: 0;
+  background: none;
+  scroll-margin: 1rem;
+  transition: top var(--glide);
+}
+.marker.front { left: 0 }
+.marker.back { right: 0 }
+.disc { border-radius: 50% }
+.name {
+  z-index: 1;
+  max-width: 96%;
+  padding: 0.1rem 0.4rem;
+  border-radius: 0.5rem;
+  font: 700 1.0625rem/1.1 var(--font-sans);
+  text-align: center;
+  white-space: normal;
+  overflow-wrap: anywhere;
+  overflow: hidden;
+  display: -webkit-box;
+  -webkit-box-orient: vertical;
+  -webkit-line-clamp: 2;
+}
+
+/* With room to spare, the names go beside the markers. */
+@container (min-width: 38rem) {
+  .diagram { --step: 1.65rem; --die-size: 5.5rem; --rail-width: 37%; --line-inset: calc(var(--rail-width) - 6px) }
+  .rails { justify-content: center }
+  .rails span { width: 38% }
+  .marker { justify-content: flex-start; gap: 0.75rem }
+  .marker.front { flex-direction: row-reverse; padding-left: 0.5rem }
+  .marker.back { flex-direction: row; padding-right: 0.5rem }
+  .name { padding-block: 0.25rem; font-size: 1.1875rem; -webkit-line-clamp: 3 }
+}
+
+@media (prefers-reduced-motion: reduce) {
+  .diagram { --glide: 0s }
+}
