@@ -9,6 +9,7 @@
   --soft-ink: #484033;
   --paper: #f4eddc;
   --rule: #c9bd9f;
+  --trial: var(--ink);
   --foreground: var(--ink);
   --muted-foreground: var(--soft-ink);
   --font-size: 1.0625rem;
@@ -24,3 +25,15 @@
 .masthead { text-align: center }
 .masthead h1 { font-size: clamp(1.6rem, 5cqw, 2.4rem); line-height: 1.15; overflow-wrap: anywhere }
 .masthead p { margin-top: 0.2rem; color: var(--soft-ink); font-weight: 600 }
+
+[data-headline="duplicate"] { --trial: #9a3412 }
+[data-headline="pairing"] { --trial: #1740b8 }
+[data-headline="bridge"] { --trial: #066330 }
+
+/* Every control is big enough for a thumb. */
+button { min-height: 3.5rem; border: 2px solid var(--ink); font-size: 1.125rem; font-weight: 700; white-space: normal; touch-action: manipulation }
+.pair { display: grid; grid-auto-flow: column; grid-auto-columns: minmax(0, 1fr); gap: 0.625rem }
+
+@media (orientation: landscape) and (min-width: 36rem) {
+  .app { flex-direction: row }
+}

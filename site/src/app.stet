@@ -1,27 +1,25 @@
-import ./rules/ladders { arrange }
-import ./rules/layout { lay_out }
-import ./rules/sample { sample_collection }
+import ./state/cabinet
 import ./views/diagram { Diagram }
-
-var owned = sample_collection()
-live arranged = arrange(@owned)
+import ./views/dock { Dock }
 
 view Page() {
   <main class="app light">
     <div class="tabletop">
       <Masthead/>
-      <Diagram plan={lay_out(@owned, @arranged)}/>
+      <Diagram/>
     </div>
+    <Dock/>
   </main>
 }
 
 view Masthead() {
-  coin_count = @owned.coins.size.with_noun("coin", "coins")
-  die_count = @arranged.sum(ladder => ladder.seats.size).with_noun("die", "dies")
-  chain_count = @arranged.count(ladder => ladder.letter is not none).with_noun("chain", "chains")
+  coin_count = cabinet.owned.coins.size.with_noun("coin", "coins")
+  die_count = cabinet.arranged.sum(ladder => ladder.seats.size).with_noun("die", "dies")
+  chain_count =
+    cabinet.arranged.count(ladder => ladder.letter is not none).with_noun("chain", "chains")
 
   <header class="masthead">
-    <h1>{@owned.series}</h1>
+    <h1>{cabinet.owned.series}</h1>
     <p class="totals">"{coin_count} · {die_count} · {chain_count}"</p>
   </header>
 }

@@ -35,3 +35,10 @@ pub fn drawn_lines(tab: BrowserTab, selector: Str = ".line") -> List<Text> {
 fn name_at(tab: BrowserTab, side: Str, top: Str) -> Text {
   text_of(tab, ".marker.{side}[style*='--top: {top};']")
 }
+
+pub fn try_pair(tab: BrowserTab, front: Str, back: Str) {
+  tab.click("Front: {front}")
+  tab.click("Back: {back}")
+}
+
+pub fn verdict(tab: BrowserTab) -> Text { text_of(tab, ".verdict h2, .verdict p") }

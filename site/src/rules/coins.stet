@@ -23,6 +23,10 @@ pub fn Coin.die(self, side: Side) -> DieId {
   if side == :front { @front.die } else { @back.die }
 }
 
+pub fn Coin.caption(self) -> Text {
+  if @note.is_empty() { "No. {@number}" } else { "No. {@number} ({@note})" }
+}
+
 pub fn Coin.joins(self, front: DieId, back: DieId) -> Bool {
   @front.die == front and @back.die == back
 }

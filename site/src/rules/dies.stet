@@ -10,6 +10,10 @@ pub table Side | title: Str {
   back         | "Back"
 }
 
+pub fn Side.other(self) -> Side {
+  if self == :front { :back } else { :front }
+}
+
 pub type Name = Text where 1 <= it.char_count() <= max_name_length
 
 pub table Flaw | label: Str {

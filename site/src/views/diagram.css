@@ -39,6 +39,8 @@
 .lines path { fill: none; vector-effect: non-scaling-stroke; transition: d var(--glide) }
 .line { stroke: var(--ink); stroke-width: 4 }
 .line.several { stroke-width: 8 }
+.trial-casing { stroke: white; stroke-width: 15 }
+.trial-line { stroke: var(--trial); stroke-width: 7; stroke-dasharray: 13 8 }
 
 .tag {
   position: absolute;
@@ -55,6 +57,9 @@
   transition: top var(--glide);
 }
 
+.trial-tag { background: var(--trial) }
+.trial-tag.level { translate: -50% -125% }
+
 .marker {
   position: absolute;
   top: calc(var(--top) * var(--step));
@@ -64,13 +69,19 @@
   align-items: center;
   gap: 0.2rem;
   padding: 0;
+  border: none;
   background: none;
   scroll-margin: 1rem;
   transition: top var(--glide);
 }
 .marker.front { left: 0 }
 .marker.back { right: 0 }
-.disc { border-radius: 50% }
+.disc { position: relative; border-radius: 50% }
+.marker[aria-pressed="true"] .disc { background: white; outline: 5px solid var(--trial) }
+.marker[aria-pressed="true"] .name { background: var(--trial); color: white }
+.marker.fresh .disc { outline-style: dashed }
+.tick { position: absolute; top: -0.4rem; left: -0.6rem; display: flex; padding: 0.2rem; border: 2px solid white; border-radius: 50%; background: var(--trial); color: white }
+.back .tick { left: auto; right: -0.6rem }
 .name {
   z-index: 1;
   max-width: 96%;

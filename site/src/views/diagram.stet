@@ -1,28 +1,63 @@
 // The diagram. The markers are buttons, which lie over one drawing of all the lines.
-import ../rules/layout { Band, Layout, Line, Marker, Span }
+import icons { Icon }
+import ../rules/layout { Band, Line, Marker, Span }
+import ../state/hand
 import ./die_art { DieArt }
 
-pub view Diagram(plan: Layout) {
+pub view Diagram() {
   <div class="rails"><span>"Fronts"</span><span>"Backs"</span></div>
-  <section class="diagram" aria-label="Die links" style.--height={plan.height}>
-    for at, band in plan.bands key at { <ChainBand band={band}/> }
-    <svg
-      class="lines"
-      viewBox="0 0 100 {max(plan.height, 1)}"
-      preserveAspectRatio="none"
-      aria-hidden="true"
-    >
-      for line in plan.lines key (line.front, line.back) {
-        <path class="line" class.several={line.coin_count > 1} d={curve(line.span)}/>
-      }
-    </svg>
-    for line in plan.lines key (line.front, line.back) {
-      if line.coin_count > 1 {
-        <span class="tag count" style.--top={middle(line.span)}>"×{line.coin_count}"</span>
-      }
-    }
-    for marker in plan.markers { <DieMarker marker={marker}/> }
+  <section
+    class="diagram"
+    aria-label="Die links"
+    data-headline={hand.finding?.headline.name}
+    style.--height={hand.plan.height}
+  >
+    for at, band in hand.plan.bands key at { <ChainBand band={band}/> }
+    <OwnedLines/>
+    <TrialLine/>
+    for marker in hand.plan.markers { <DieMarker marker={marker}/> }
   </section>
+}
+
+view OwnedLines() {
+  <Lane>
+    for line in hand.plan.lines key (line.front, line.back) {
+      <path class="line" class.several={line.coin_count > 1} d={curve(line.span)}/>
+    }
+  </Lane>
+  for line in hand.plan.lines key (line.front, line.back) {
+    if line.coin_count > 1 {
+      <span class="tag count" style.--top={middle(line.span)}>"×{line.coin_count}"</span>
+    }
+  }
+}
+
+view TrialLine() {
+  (front, back) = hand.trial.pair() else return
+  finding = hand.finding else return
+  span = hand.plan.span(front, back)
+
+  <Lane><path class="trial-casing" d={curve(span)}/></Lane>
+  <Lane><path class="trial-line" d={curve(span)}/></Lane>
+  <span
+    class="tag trial-tag"
+    style.--top={middle(span)}
+    class.level={span.front_top == span.back_top}
+  >
+    {finding.headline.tag}
+  </span>
+}
+
+// The space between the rails, which is 100 across and is measured downward in steps.
+view Lane(children: view()) {
+  <svg
+    class="lines"
+    viewBox="0 0 100 {max(hand.plan.height, 1)}"
+    preserveAspectRatio="none"
+    aria-hidden="true"
+  >
+    children()
+  </svg>
 }
 
 // A line leaves each marker level, which keeps it clear of the names underneath.
@@ -49,14 +84,20 @@ view ChainBand(band: Band) {
 }
 
 view DieMarker(marker: Marker) {
+  is_picked = hand.trial.pick(marker.side) == marker.pick
+
   <button
     id={marker.id}
     class="plain marker {marker.side.name}"
+    class.fresh={marker.pick is :fresh(_)}
     aria-label="{marker.side.title}: {marker.telltale.name}"
+    aria-pressed={is_picked}
     style.--top={marker.top}
+    on.click={hand.toggle(marker.side, marker.pick)}
   >
     <span class="disc">
       <DieArt side={marker.side} flaw={marker.telltale.flaw} spot={marker.telltale.spot}/>
+      if is_picked { <span class="tick"><Icon name={icons.check}/></span> }
     </span>
     <span class="name">{marker.telltale.name}</span>
   </button>

@@ -1,0 +1,25 @@
+// The coin in the hand. It isn't saved, and is no part of the collection.
+import ../rules/dies { Pick, Side }
+import ../rules/findings { examine }
+import ../rules/layout { lay_out, marker_id }
+import ../rules/trials { Trial }
+import ./cabinet
+
+var picks = Trial {}
+
+pub live trial = @picks.within(cabinet.owned)
+pub live plan = lay_out(cabinet.owned, @trial.seat_fresh_dies(cabinet.arranged))
+
+pub live finding =
+  @trial.pair().map(((front, back)) => examine(cabinet.owned, cabinet.arranged, front, back))
+
+pub fn choose(side: Side, pick: Pick) {
+  @picks = @trial.picking(side, pick)
+  Window.scroll_into_view(marker_id(pick, side))
+}
+
+pub fn toggle(side: Side, pick: Pick) {
+  if @trial.pick(side) == pick { @picks = @trial.picking(side, none) } else { choose(side, pick) }
+}
+
+pub fn dismiss() { @picks = Trial {} }

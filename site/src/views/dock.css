@@ -1,0 +1,49 @@
+.dock {
+  --die-size: 2.75rem;
+  flex: none;
+  display: flex;
+  flex-direction: column;
+  gap: 0.625rem;
+  padding-bottom: max(0.75rem, env(safe-area-inset-bottom));
+  border-top: 3px solid var(--ink);
+  background: white;
+  outline: none;
+}
+.pair { padding-inline: 0.75rem }
+
+.prompt { padding: 0.65rem 0.75rem 0; font: 700 1.25rem/1.2 var(--font-heading); text-align: center }
+
+.verdict { display: flex; align-items: center; gap: 0.85rem; padding: 0.6rem 1rem; background: var(--trial); color: white }
+.verdict :global(svg) { flex: none; width: 2.5rem; height: 2.5rem }
+.verdict h2 { margin: 0; font: 700 1.75rem/1.1 var(--font-heading) }
+.verdict p { --lines: 3; margin: 0; font-weight: 600; line-height: 1.25 }
+
+.slot {
+  display: flex;
+  align-items: center;
+  justify-content: flex-start;
+  gap: 0.5rem;
+  height: 4.25rem;
+  padding: 0 0.5rem;
+  line-height: 1.1;
+  text-align: start;
+}
+.slot.vacant { border-style: dashed }
+.slot strong { --lines: 2; font-size: 1rem; font-weight: 700 }
+.slot small { font-size: 0.9375rem; color: var(--soft-ink) }
+.blank { flex: none; display: grid; place-items: center; width: var(--die-size); height: var(--die-size); border-radius: 50%; background: var(--paper) }
+
+.verdict p, .slot strong { display: -webkit-box; -webkit-box-orient: vertical; -webkit-line-clamp: var(--lines); overflow: hidden; overflow-wrap: anywhere }
+
+@media (orientation: landscape) and (min-width: 36rem) {
+  .dock { width: clamp(19rem, 36vw, 28rem); overflow-y: auto; border-top: none; border-left: 3px solid var(--ink) }
+  .reading { margin-top: auto }
+}
+
+@media (orientation: landscape) and (min-height: 40rem) {
+  .dock { --die-size: 7rem; gap: 1rem; padding-bottom: 1.5rem }
+  .pair { padding-inline: 1.5rem }
+  .verdict { padding: 1rem 1.5rem }
+  .slot { flex-direction: column; justify-content: center; height: 12.5rem; text-align: center }
+  .slot strong { font-size: 1.125rem; line-height: 1.25 }
+}

@@ -1,0 +1,64 @@
+// The dock is under the thumb, and has the verdict, the two picked dies and the buttons.
+import icons { Icon }
+import ../rules/dies { Side }
+import ../rules/findings { Finding }
+import ../state/cabinet
+import ../state/hand
+import ./die_art { DieArt }
+
+pub view Dock() {
+  <section
+    class="dock"
+    aria-label="The coin in your hand"
+    tabindex="-1"
+    data-headline={hand.finding?.headline.name}
+  >
+    <div class="reading" role="status">
+      if hand.finding is some(finding) { <VerdictBanner finding={finding}/> } else { <Prompt/> }
+    </div>
+    <div class="pair">
+      for side in Side.all { <Slot side={side}/> }
+    </div>
+    <div class="pair">
+      if not hand.trial.is_empty() {
+        <button on.click={hand.dismiss()}><Icon name={icons.x}/>"Dismiss"</button>
+      }
+    </div>
+  </section>
+}
+
+view Prompt() {
+  <p class="prompt">
+    match (hand.trial.front, hand.trial.back) {
+      (none, none) => "Coin in hand? Tap its two dies."
+      (none, _) => "Now tap its front die."
+      else => "Now tap its back die."
+    }
+  </p>
+}
+
+view VerdictBanner(finding: Finding) {
+  <div class="verdict">
+    match finding.headline {
+      :duplicate => <Icon name={icons.equal}/>
+      :pairing => <Icon name={icons.sparkles}/>
+      :bridge => <Icon name={icons.link}/>
+    }
+    <div><h2>{finding.headline.label}</h2><p>{finding.detail}</p></div>
+  </div>
+}
+
+view Slot(side: Side) {
+  if hand.trial.pick(side) is some(pick) {
+    telltale = cabinet.owned.telltale(pick)
+    <div class="slot">
+      <DieArt side={side} flaw={telltale.flaw} spot={telltale.spot}/>
+      <span><strong>{telltale.name}</strong></span>
+    </div>
+  } else {
+    <div class="slot vacant">
+      <span class="blank"><Icon name={icons.plus}/></span>
+      <span><strong>"{side.title} die"</strong></span>
+    </div>
+  }
+}
