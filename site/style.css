@@ -34,6 +34,19 @@
 button { min-height: 3.5rem; border: 2px solid var(--ink); font-size: 1.125rem; font-weight: 700; white-space: normal; touch-action: manipulation }
 .pair { display: grid; grid-auto-flow: column; grid-auto-columns: minmax(0, 1fr); gap: 0.625rem }
 
+[role="menu"] { border: 2px solid var(--ink) }
+[role="menuitem"] { gap: 0.75rem; padding-inline: 1rem; border: none }
+
+/* A notice keeps clear of the dock, and of the buttons of any sheet that's open. */
+.toasts { --toasts-inset: auto 0.75rem 12.75rem auto }
+@supports (anchor-name: --dock) {
+  .toasts { --toasts-inset: auto 0.75rem calc(anchor(--dock top) + 0.5rem) auto }
+}
+:root:has(:modal) .toasts { --toasts-inset: 0.5rem 0.75rem auto auto }
+.toast { align-items: center; border: 2px solid var(--ink); background: #ffe9a3; font-size: 1.0625rem; font-weight: 600 }
+.toast button { min-width: 3rem; min-height: 3rem }
+
 @media (orientation: landscape) and (min-width: 36rem) {
   .app { flex-direction: row }
+  .toasts { --toasts-inset: auto auto 1rem 1rem }
 }

@@ -1,3 +1,4 @@
+import widgets/toasts
 import ./state/cabinet
 import ./views/diagram { Diagram }
 import ./views/dock { Dock }
@@ -9,6 +10,7 @@ view Page() {
       <Diagram/>
     </div>
     <Dock/>
+    <toasts.ToastList dismiss_label="Close notice"/>
   </main>
 }
 

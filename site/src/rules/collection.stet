@@ -57,6 +57,8 @@ pub fn Collection.telltale(self, pick: Pick) -> Telltale {
   }
 }
 
+pub fn Collection.name(self, id: DieId) -> Str { @dies[id].telltale.name }
+
 // Adds a coin, along with whichever of its dies are fresh.
 pub fn Collection.keep(edit self, front: Pick, back: Pick) -> Coin {
   claim succeeds == (old @accepts(front, :front) and old @accepts(back, :back))
@@ -172,10 +174,9 @@ pub fn Collection.is_in_use(self, id: DieId) -> Bool {
     or @dies.any((_, die) => die.merged_into == id)
 }
 
-pub fn Collection.remove_die(edit self, id: DieId) {
+pub fn Collection.remove_die(edit self, id: DieId) -> ignorable Die {
   claim @coins == old @coins
 
-  if not @dies.has(id) { fail Refusal.no_such_die }
   if @is_in_use(id) { fail Refusal.die_in_use }
-  _ = @dies.swap_remove(id)
+  @dies.swap_remove(id) else fail Refusal.no_such_die
 }

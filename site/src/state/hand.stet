@@ -14,6 +14,9 @@ pub live finding =
   @trial.pair().map(((front, back)) => examine(cabinet.owned, cabinet.arranged, front, back))
 
 pub fn choose(side: Side, pick: Pick) {
+  claim never uses Storage
+
+  cabinet.hide_notice()
   @picks = @trial.picking(side, pick)
   Window.scroll_into_view(marker_id(pick, side))
 }
@@ -22,4 +25,16 @@ pub fn toggle(side: Side, pick: Pick) {
   if @trial.pick(side) == pick { @picks = @trial.picking(side, none) } else { choose(side, pick) }
 }
 
-pub fn dismiss() { @picks = Trial {} }
+pub fn dismiss() {
+  // Dismissing a trial leaves the collection untouched.
+  claim cabinet.make never called and cabinet.step never called
+  claim never uses Storage
+
+  @picks = Trial {}
+}
+
+pub fn keep() {
+  (front, back) = @trial.pair() else return
+  cabinet.make(:keep(front, back))
+  dismiss()
+}

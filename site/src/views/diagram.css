@@ -39,8 +39,10 @@
 .lines path { fill: none; vector-effect: non-scaling-stroke; transition: d var(--glide) }
 .line { stroke: var(--ink); stroke-width: 4 }
 .line.several { stroke-width: 8 }
-.trial-casing { stroke: white; stroke-width: 15 }
-.trial-line { stroke: var(--trial); stroke-width: 7; stroke-dasharray: 13 8 }
+.trial-line { stroke: var(--trial); stroke-width: 9; stroke-dasharray: 14 8 }
+
+/* A duplicate lies under the line that's already there, so its dashes stand out on both sides. */
+[data-headline="duplicate"] .trial-line { stroke-width: 22; stroke-dasharray: 9 7 }
 
 .tag {
   position: absolute;
@@ -57,8 +59,8 @@
   transition: top var(--glide);
 }
 
-.trial-tag { background: var(--trial) }
-.trial-tag.level { translate: -50% -125% }
+.trial-tag { z-index: 1; background: var(--trial) }
+.trial-tag.raised { translate: -50% -160% }
 
 .marker {
   position: absolute;

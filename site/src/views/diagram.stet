@@ -13,8 +13,8 @@ pub view Diagram() {
     style.--height={hand.plan.height}
   >
     for at, band in hand.plan.bands key at { <ChainBand band={band}/> }
-    <OwnedLines/>
     <TrialLine/>
+    <OwnedLines/>
     for marker in hand.plan.markers { <DieMarker marker={marker}/> }
   </section>
 }
@@ -37,12 +37,11 @@ view TrialLine() {
   finding = hand.finding else return
   span = hand.plan.span(front, back)
 
-  <Lane><path class="trial-casing" d={curve(span)}/></Lane>
   <Lane><path class="trial-line" d={curve(span)}/></Lane>
   <span
     class="tag trial-tag"
     style.--top={middle(span)}
-    class.level={span.front_top == span.back_top}
+    class.raised={finding.headline == :duplicate or span.front_top == span.back_top}
   >
     {finding.headline.tag}
   </span>

@@ -1,5 +1,6 @@
 .dock {
   --die-size: 2.75rem;
+  anchor-name: --dock;
   flex: none;
   display: flex;
   flex-direction: column;

@@ -5,6 +5,7 @@ import ../rules/findings { Finding }
 import ../state/cabinet
 import ../state/hand
 import ./die_art { DieArt }
+import ./more_menu { MoreMenu }
 
 pub view Dock() {
   <section
@@ -20,8 +21,13 @@ pub view Dock() {
       for side in Side.all { <Slot side={side}/> }
     </div>
     <div class="pair">
-      if not hand.trial.is_empty() {
+      if hand.trial.is_empty() {
+        <MoreMenu/>
+      } else {
         <button on.click={hand.dismiss()}><Icon name={icons.x}/>"Dismiss"</button>
+        <button class="primary" disabled={hand.finding is none} on.click={hand.keep()}>
+          <Icon name={icons.check}/>"Keep coin"
+        </button>
       }
     </div>
   </section>

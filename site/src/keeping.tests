@@ -1,0 +1,57 @@
+import test_tabs { css, open_tab }
+import ./helpers { drawn_lines, sample_lines, sample_totals, text_of, totals, try_pair, verdict }
+
+with test_tabs
+
+test "a bridge that's kept joins its chains, and is a duplicate the next time" {
+  tab = open_tab("/")
+  try_pair(tab, "Ring nose", "Hollow heart")
+  tab.click("Keep coin")
+  expect tab.is_visible("Kept coin No. 13, joining two chains.")
+  expect tab.count(css(".trial-line")) == 0
+  tab.reload()
+  expect totals(tab) == "13 coins · 14 dies · 2 chains"
+  expect text_of(tab, ".band h2") == "Chain A 11 coins | Chain B 2 coins"
+  expect drawn_lines(tab) == (sample_lines + ["Ring nose + Hollow heart"]).sorted()
+  try_pair(tab, "Ring nose", "Hollow heart")
+  expect verdict(tab) == "Duplicate | You own 1 of this pair: No. 13."
+}
+
+test "a duplicate that's kept is counted on its line" {
+  tab = open_tab("/")
+  tab.click("Front: Cracked crown")
+  expect tab.is_disabled("Keep coin")
+  tab.click("Back: Broken arm")
+  tab.click("Keep coin")
+  expect drawn_lines(tab) == sample_lines and text_of(tab, ".count") == "×3"
+}
+
+test "changes are undone and redone in order, and only the latest has a notice" {
+  tab = open_tab("/")
+  for back in ["Broken arm", "Rim crack"] {
+    try_pair(tab, "Ring nose", back)
+    tab.click("Keep coin")
+  }
+
+  tab.click("Undo")
+  expect totals(tab) == "13 coins · 14 dies · 3 chains"
+  tab.click("More")
+  tab.click("Undo last change")
+  expect tab.is_visible("Undone: Kept coin No. 13.") and totals(tab) == sample_totals
+  tab.click("Redo")
+  expect tab.is_visible("Kept coin No. 13.")
+  expect drawn_lines(tab) == (sample_lines + ["Ring nose + Broken arm"]).sorted()
+}
+
+test "two tabs each keep a coin, and neither can undo the other's" {
+  (first, second) = (open_tab("/"), open_tab("/"))
+  try_pair(first, "Ring nose", "Rim crack")
+  try_pair(second, "Collar cross", "Broken arm")
+  first.click("Keep coin")
+  expect text_of(second, ".verdict h2") == "New pairing"
+  second.click("Keep coin")
+  expect totals(first) == "14 coins · 14 dies · 2 chains"
+  expect second.is_visible("Undo") and not first.is_visible("Undo")
+  first.click("More")
+  expect first.is_disabled("Undo last change")
+}
