@@ -34,6 +34,36 @@
 button { min-height: 3.5rem; border: 2px solid var(--ink); font-size: 1.125rem; font-weight: 700; white-space: normal; touch-action: manipulation }
 .pair { display: grid; grid-auto-flow: column; grid-auto-columns: minmax(0, 1fr); gap: 0.625rem }
 
+button:not(.primary, .plain, .danger, [role], [aria-pressed]) { background: white }
+button:not(.primary, .plain, .danger, [role], [aria-pressed]):active { background: var(--paper) }
+input, select { min-height: 3.5rem; border: 2px solid var(--ink); background-color: white; font-size: 1.125rem }
+label { font-size: 1.0625rem; font-weight: 700 }
+
+/* A sheet's body scrolls, and its buttons stay at the bottom. */
+dialog[open] {
+  display: flex;
+  flex-direction: column;
+  gap: 0;
+  width: min(100%, 36rem);
+  max-width: none;
+  max-height: 92dvh;
+  margin-inline: auto;
+  padding: 0;
+  border-radius: 1.5rem 1.5rem 0 0;
+  background: white;
+}
+dialog > form { display: contents }
+dialog .pair { flex: none; margin: 0 }
+.sheet-body { display: flex; flex-direction: column; gap: 0.875rem; padding: 1.25rem 1rem 1rem; overflow-y: auto; overflow-wrap: anywhere }
+.sheet-body > * { flex: none; margin: 0 }
+.sheet-body h2 { font: 700 1.6rem/1.15 var(--font-heading); outline: none }
+.sheet-body + .pair { padding: 0.75rem; border-top: 2px solid var(--rule) }
+.sheet-body [role="listbox"] { height: 50dvh; max-height: none; overflow-y: auto }
+
+.die-summary { --die-size: 3.75rem; display: flex; align-items: center; gap: 0.875rem; text-align: start }
+.die-summary strong { display: block; font-size: 1.1875rem; font-weight: 700 }
+.die-summary small { font-size: 1rem; font-weight: 600; color: var(--soft-ink) }
+
 [role="menu"] { border: 2px solid var(--ink) }
 [role="menuitem"] { gap: 0.75rem; padding-inline: 1rem; border: none }
 

@@ -2,6 +2,7 @@ import widgets/toasts
 import ./state/cabinet
 import ./views/diagram { Diagram }
 import ./views/dock { Dock }
+import ./views/open_sheet { OpenSheet }
 
 view Page() {
   <main class="app light">
@@ -10,6 +11,7 @@ view Page() {
       <Diagram/>
     </div>
     <Dock/>
+    <OpenSheet/>
     <toasts.ToastList dismiss_label="Close notice"/>
   </main>
 }

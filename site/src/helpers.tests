@@ -42,3 +42,10 @@ pub fn try_pair(tab: BrowserTab, front: Str, back: Str) {
 }
 
 pub fn verdict(tab: BrowserTab) -> Text { text_of(tab, ".verdict h2, .verdict p") }
+
+pub fn add_die(tab: BrowserTab, side: Str, name: Str) {
+  tab.click("Find or add a {side} die")
+  tab.click("New die")
+  tab.type("Name", name)
+  tab.click("Try this die")
+}

@@ -65,6 +65,6 @@ table outline(flaw: Flaw) -> Str {
   :wedge    => "M-12-9H12L0 13Z"
 }
 
-view FlawMark(flaw: Flaw) {
+pub view FlawMark(flaw: Flaw) {
   <path class="flaw" data-flaw={flaw.name} d={outline(flaw)}/>
 }

@@ -4,6 +4,7 @@ import ../rules/dies { Side }
 import ../rules/findings { Finding }
 import ../state/cabinet
 import ../state/hand
+import ../state/sheets
 import ./die_art { DieArt }
 import ./more_menu { MoreMenu }
 
@@ -57,14 +58,22 @@ view VerdictBanner(finding: Finding) {
 view Slot(side: Side) {
   if hand.trial.pick(side) is some(pick) {
     telltale = cabinet.owned.telltale(pick)
-    <div class="slot">
+    <button
+      class="slot"
+      aria-label="Edit {telltale.name}"
+      on.click={sheets.open(:fresh_die(side, telltale.name))}
+    >
       <DieArt side={side} flaw={telltale.flaw} spot={telltale.spot}/>
-      <span><strong>{telltale.name}</strong></span>
-    </div>
+      <span><strong>{telltale.name}</strong><small>"Edit"</small></span>
+    </button>
   } else {
-    <div class="slot vacant">
+    <button
+      class="slot vacant"
+      aria-label="Find or add a {side.name} die"
+      on.click={sheets.open(:find_die(side))}
+    >
       <span class="blank"><Icon name={icons.plus}/></span>
-      <span><strong>"{side.title} die"</strong></span>
-    </div>
+      <span><strong>"{side.title} die"</strong><small>"Find or add"</small></span>
+    </button>
   }
 }

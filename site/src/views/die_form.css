@@ -1,0 +1,12 @@
+.problem { color: #a30d25; font-weight: 700 }
+
+.mark-picker { display: flex; align-items: center; justify-content: space-around; gap: 0.75rem }
+
+.flaws { display: grid; grid-template-columns: repeat(2, 3.75rem); gap: 0.5rem }
+.flaws button { height: 3.75rem; padding: 0.3rem; background: white }
+.flaws button[aria-pressed="true"] { background: var(--ink) }
+.flaws svg { width: 100%; height: 100% }
+
+.penny { --die-size: 100%; position: relative; flex: 0 1 13rem; aspect-ratio: 1 }
+.spots { position: absolute; inset: 0; display: grid; grid-template: 3fr 2fr 3fr / 3fr 2fr 3fr }
+.spots button { min-width: 2.75rem; min-height: 2.75rem; border: none; background: none }

@@ -1,0 +1,108 @@
+// Describing a die: its name, and the mark that's drawn on it.
+import ../rules/dies { DieId, Flaw, Side, Spot, Telltale }
+import ../rules/names { read_name, suggest_name }
+import ../state/cabinet
+import ../state/hand
+import ../state/sheets
+import ./die_art { DieArt, FlawMark }
+import ./sheet_parts { SheetBody }
+
+data Sketch { name: Text, flaw: Flaw = :crack, spot: Spot = :top }
+
+fn sketch_of(telltale: Telltale) -> Sketch {
+  Sketch { name: telltale.name, flaw: telltale.flaw, spot: telltale.spot }
+}
+
+pub view FreshDie(side: Side, name: Str) {
+  start = if hand.trial.pick(side) is some(:fresh(telltale)) {
+    sketch_of(telltale)
+  } else {
+    Sketch { name }
+  }
+
+  <DieForm
+    title="A new {side.name} die"
+    button="Try this die"
+    side={side}
+    start={start}
+    on.save={hand.choose(side, :fresh(value))}
+  />
+}
+
+view DieForm(
+  title: Str,
+  button: Str,
+  side: Side,
+  start: Sketch,
+  renamed: DieId? = none,
+  on.save: Telltale,
+) {
+  var sketch = start
+  var problem: Text? = none
+  live suggestion = suggest_name(@sketch.flaw, @sketch.spot)
+
+  fn save() {
+    typed = if @sketch.name.is_blank() { @suggestion } else { @sketch.name }
+    name = read_name(typed, cabinet.owned, side, renamed: renamed) catch bad {
+      @problem = bad.reason
+      Window.focus("die-name")
+      return
+    }
+
+    on.save(Telltale { name, flaw: @sketch.flaw, spot: @sketch.spot })
+    sheets.close()
+  }
+
+  <form on.submit={save()} on.input={@problem = none}>
+    <SheetBody title={title}>
+      <label>
+        "Name"
+        <input
+          id="die-name"
+          autocomplete="off"
+          placeholder={@suggestion}
+          aria-invalid={@problem is not none}
+          value={edit @sketch.name}
+        />
+      </label>
+      if @problem is some(problem) { <p class="problem" role="alert">{problem}</p> }
+      <p>"Pick its telltale, and tap the penny where you see it."</p>
+      <MarkPicker side={side} sketch={edit @sketch}/>
+    </SheetBody>
+    <div class="pair">
+      <button type="button" on.click={sheets.close()}>"Cancel"</button>
+      <button class="primary">{button}</button>
+    </div>
+  </form>
+}
+
+view MarkPicker(side: Side, edit sketch: Sketch) {
+  <div class="mark-picker">
+    <div class="flaws" role="group" aria-label="Telltale">
+      for flaw in Flaw.all {
+        <button
+          type="button"
+          aria-label={flaw.label}
+          aria-pressed={@sketch.flaw == flaw}
+          on.click={@sketch.flaw = flaw}
+        >
+          <svg viewBox="-20 -20 40 40" aria-hidden="true"><FlawMark flaw={flaw}/></svg>
+        </button>
+      }
+    </div>
+    <div class="penny">
+      <DieArt side={side} flaw={@sketch.flaw} spot={@sketch.spot}/>
+      <div class="spots" role="group" aria-label="Where it is">
+        for spot in Spot.all {
+          <button
+            type="button"
+            class="plain"
+            aria-label={spot.label}
+            aria-pressed={@sketch.spot == spot}
+            on.click={@sketch.spot = spot}
+          ></button>
+        }
+      </div>
+    </div>
+  </div>
+}

@@ -1,0 +1,16 @@
+// Sheets rise from the bottom of the screen, which keeps their buttons under the thumb.
+import widgets/dialog
+import ../state/sheets
+import ./die_finder { FindDie }
+import ./die_form { FreshDie }
+
+pub view OpenSheet() {
+  sheet = sheets.current else return
+
+  <dialog.Sheet side={:bottom} aria-labelledby="sheet-title" on.close={sheets.close()}>
+    match sheet {
+      :find_die(side) => <FindDie side={side}/>
+      :fresh_die(side, name) => <FreshDie side={side} name={name}/>
+    }
+  </dialog.Sheet>
+}
