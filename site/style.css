@@ -8,6 +8,7 @@
   --ink: #17140f;
   --soft-ink: #484033;
   --paper: #f4eddc;
+  --highlight: #ffe9a3;
   --rule: #c9bd9f;
   --trial: var(--ink);
   --foreground: var(--ink);
@@ -58,7 +59,13 @@ dialog .pair { flex: none; margin: 0 }
 .sheet-body > * { flex: none; margin: 0 }
 .sheet-body h2 { font: 700 1.6rem/1.15 var(--font-heading); outline: none }
 .sheet-body + .pair { padding: 0.75rem; border-top: 2px solid var(--rule) }
-.sheet-body [role="listbox"] { height: 50dvh; max-height: none; overflow-y: auto }
+.sheet-body [role="listbox"] { height: 50dvh; max-height: none; padding: 0; border: none; box-shadow: none; overflow-y: auto }
+.sheet-body [role="option"] { flex: none; height: auto; padding: 0.5rem; border: none }
+
+.entries { padding: 0; list-style: none }
+.entries li { display: flex; align-items: center; justify-content: space-between; gap: 0.75rem; margin: 0; padding-block: 0.5rem; border-top: 1px solid var(--rule) }
+.entries small { display: block; font-size: 1rem; color: var(--soft-ink) }
+.entries button { flex: none }
 
 .die-summary { --die-size: 3.75rem; display: flex; align-items: center; gap: 0.875rem; text-align: start }
 .die-summary strong { display: block; font-size: 1.1875rem; font-weight: 700 }
@@ -73,7 +80,7 @@ dialog .pair { flex: none; margin: 0 }
   .toasts { --toasts-inset: auto 0.75rem calc(anchor(--dock top) + 0.5rem) auto }
 }
 :root:has(:modal) .toasts { --toasts-inset: 0.5rem 0.75rem auto auto }
-.toast { align-items: center; border: 2px solid var(--ink); background: #ffe9a3; font-size: 1.0625rem; font-weight: 600 }
+.toast { align-items: center; border: 2px solid var(--ink); background: var(--highlight); font-size: 1.0625rem; font-weight: 600 }
 .toast button { min-width: 3rem; min-height: 3rem }
 
 @media (orientation: landscape) and (min-width: 36rem) {

@@ -49,3 +49,16 @@ pub fn add_die(tab: BrowserTab, side: Str, name: Str) {
   tab.type("Name", name)
   tab.click("Try this die")
 }
+
+pub fn open_die(tab: BrowserTab, side: Str, name: Str) {
+  if tab.is_visible("Dismiss") { tab.click("Dismiss") }
+  tab.click("{side}: {name}")
+  tab.click("Edit {name}")
+}
+
+// Stops at the last step, before anything has changed.
+pub fn begin_merge(tab: BrowserTab, side: Str, name: Str, twin: Str) {
+  open_die(tab, side, name)
+  tab.click("Merge")
+  tab.click(css("[role=option] strong", text: twin))
+}

@@ -1,14 +1,36 @@
 // Which sheet is open over the diagram.
-import ../rules/dies { Side }
+import ../rules/dies { DieId, Side }
 import ./cabinet
 
-pub type Sheet = find_die(Side) | fresh_die(side: Side, name: Text)
+pub type Sheet =
+  | find_die(Side)
+  | fresh_die(side: Side, name: Text)
+  | die(Side, DieId)
+  | rename(Side, DieId)
+  | find_twin(Side, DieId)
+  | merge(Side, DieId, DieId)
 
-pub var current: Sheet? = none
+var requested: Sheet? = none
+
+// Another tab can take away the very thing that a sheet is about.
+live is_stale = match @requested {
+  some(:die(side, id) | :rename(side, id) | :find_twin(side, id)) =>
+    not cabinet.owned.has_standing(id, side)
+  some(:merge(_, first, second)) => not cabinet.owned.can_merge(first, second)
+  else => false
+}
+
+pub live current: Sheet? = if @is_stale { none } else { @requested }
+
+task close_when_stale {
+  run while @is_stale
+
+  close()
+}
 
 pub fn open(sheet: Sheet) {
   cabinet.hide_notice()
-  @current = sheet
+  @requested = sheet
 }
 
-pub fn close() { @current = none }
+pub fn close() { @requested = none }

@@ -29,6 +29,17 @@ pub view FreshDie(side: Side, name: Str) {
   />
 }
 
+pub view RenameDie(side: Side, id: DieId) {
+  <DieForm
+    title="Rename this die"
+    button="Save"
+    side={side}
+    start={sketch_of(cabinet.owned.telltale(:known(id)))}
+    renamed={id}
+    on.save={cabinet.make(:rename(id, value))}
+  />
+}
+
 view DieForm(
   title: Str,
   button: Str,

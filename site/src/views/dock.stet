@@ -61,10 +61,17 @@ view Slot(side: Side) {
     <button
       class="slot"
       aria-label="Edit {telltale.name}"
-      on.click={sheets.open(:fresh_die(side, telltale.name))}
+      on.click={sheets.open(
+        if pick is :known(id) { :die(side, id) } else { :fresh_die(side, telltale.name) }
+      )}
     >
       <DieArt side={side} flaw={telltale.flaw} spot={telltale.spot}/>
-      <span><strong>{telltale.name}</strong><small>"Edit"</small></span>
+      <span>
+        <strong>{telltale.name}</strong>
+        <small>
+          if pick is :known(_) { "Edit or merge" } else { "Edit" }
+        </small>
+      </span>
     </button>
   } else {
     <button

@@ -2,7 +2,9 @@
 import widgets/dialog
 import ../state/sheets
 import ./die_finder { FindDie }
-import ./die_form { FreshDie }
+import ./die_form { FreshDie, RenameDie }
+import ./die_sheet { DieSheet }
+import ./merging { ConfirmMerge, FindTwin }
 
 pub view OpenSheet() {
   sheet = sheets.current else return
@@ -11,6 +13,10 @@ pub view OpenSheet() {
     match sheet {
       :find_die(side) => <FindDie side={side}/>
       :fresh_die(side, name) => <FreshDie side={side} name={name}/>
+      :die(side, id) => <DieSheet side={side} id={id}/>
+      :rename(side, id) => <RenameDie side={side} id={id}/>
+      :find_twin(side, id) => <FindTwin side={side} id={id}/>
+      :merge(side, first, second) => <ConfirmMerge side={side} first={first} second={second}/>
     }
   </dialog.Sheet>
 }
