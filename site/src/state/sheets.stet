@@ -9,6 +9,8 @@ pub type Sheet =
   | rename(Side, DieId)
   | find_twin(Side, DieId)
   | merge(Side, DieId, DieId)
+  | coins
+  | coin(number: Int)
 
 var requested: Sheet? = none
 
@@ -17,6 +19,7 @@ live is_stale = match @requested {
   some(:die(side, id) | :rename(side, id) | :find_twin(side, id)) =>
     not cabinet.owned.has_standing(id, side)
   some(:merge(_, first, second)) => not cabinet.owned.can_merge(first, second)
+  some(:coin(number)) => not cabinet.owned.coins.any(coin => coin.number == number)
   else => false
 }
 

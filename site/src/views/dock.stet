@@ -23,6 +23,7 @@ pub view Dock() {
     </div>
     <div class="pair">
       if hand.trial.is_empty() {
+        <button on.click={sheets.open(:coins)}><Icon name={icons.coins}/>"My coins"</button>
         <MoreMenu/>
       } else {
         <button on.click={hand.dismiss()}><Icon name={icons.x}/>"Dismiss"</button>

@@ -1,6 +1,7 @@
 // Sheets rise from the bottom of the screen, which keeps their buttons under the thumb.
 import widgets/dialog
 import ../state/sheets
+import ./coin_list { CoinList, CoinSheet }
 import ./die_finder { FindDie }
 import ./die_form { FreshDie, RenameDie }
 import ./die_sheet { DieSheet }
@@ -17,6 +18,8 @@ pub view OpenSheet() {
       :rename(side, id) => <RenameDie side={side} id={id}/>
       :find_twin(side, id) => <FindTwin side={side} id={id}/>
       :merge(side, first, second) => <ConfirmMerge side={side} first={first} second={second}/>
+      :coins => <CoinList/>
+      :coin(number) => <CoinSheet number={number}/>
     }
   </dialog.Sheet>
 }

@@ -1,0 +1,2 @@
+strong, small { display: block; font-size: 1rem; white-space: normal }
+small { color: var(--soft-ink) }

@@ -1,0 +1,84 @@
+// Every coin that's owned, and the sheet for noting or removing one.
+import fields
+import extra/data_table
+import ../state/cabinet
+import ../state/sheets
+import ./sheet_parts { DieSummary, SheetBody }
+
+pub data CoinRow { number: Int, front: Text, back: Text, note: Text }
+pub CoinRow is fields.Fields
+
+pub view CoinList() {
+  live rows = cabinet.owned.coins.reversed().map(coin => CoinRow {
+    number: coin.number,
+    front: cabinet.owned.name(coin.front.die),
+    back: cabinet.owned.name(coin.back.die),
+    note: coin.note,
+  })
+
+  live columns = [
+    data_table.column("number", "No."),
+    data_table.column("front", "Dies", also_shows: ["back", "note"]),
+    data_table.column("edit", "Edit", sortable: false, has_data: false),
+  ]
+  live table = data_table.table(@rows, row => "{row.number}", @columns)
+
+  <SheetBody title="My coins">
+    <data_table.Search table={@table} label="Search coins"/>
+    <data_table.Table
+      table={@table}
+      label="Coins"
+      cards={false}
+      empty="Coins that you keep are listed here."
+    >
+      view cell(row, field) {
+        match field {
+          "number" => "{row.number}"
+          "front" => {
+            <strong>"{row.front} + {row.back}"</strong><small>{row.note}</small>
+          }
+          else => <button
+            aria-label="Edit coin {row.number}"
+            on.click={sheets.open(:coin(row.number))}
+          >
+            "Edit"
+          </button>
+        }
+      }
+    </data_table.Table>
+    if @table.page_count > 1 { <data_table.Footer table={@table}/> }
+  </SheetBody>
+  <div class="pair"><button class="primary" on.click={sheets.close()}>"Done"</button></div>
+}
+
+pub view CoinSheet(number: Int) {
+  live found = cabinet.owned.coins.first_where(it => it.number == number)
+  var note: Text = @found?.note else ""
+
+  fn save() {
+    sheets.open(:coins)
+    cabinet.make(:write_note(number, @note.trim()))
+  }
+
+  fn remove() {
+    sheets.open(:coins)
+    cabinet.make(:remove_coin(number))
+  }
+
+  coin = @found else return
+
+  <form on.submit={save()}>
+    <SheetBody title="Coin No. {number}">
+      <DieSummary id={coin.front.die}/>
+      <DieSummary id={coin.back.die}/>
+      <label>
+        "Note" <input autocomplete="off" placeholder="Condition, price, dealer" value={edit @note}/>
+      </label>
+      <button type="button" class="danger" on.click={remove()}>"Remove this coin"</button>
+    </SheetBody>
+    <div class="pair">
+      <button type="button" on.click={sheets.open(:coins)}>"Cancel"</button>
+      <button class="primary">"Save"</button>
+    </div>
+  </form>
+}
