@@ -25,7 +25,7 @@
 
 .masthead { text-align: center }
 .masthead h1 { font-size: clamp(1.6rem, 5cqw, 2.4rem); line-height: 1.15; overflow-wrap: anywhere }
-.masthead p { margin-top: 0.2rem; color: var(--soft-ink); font-weight: 600 }
+.totals { margin-top: 0.2rem; color: var(--soft-ink); font-weight: 600 }
 
 [data-headline="duplicate"] { --trial: #9a3412 }
 [data-headline="pairing"] { --trial: #1740b8 }
@@ -38,10 +38,11 @@ button { min-height: 3.5rem; border: 2px solid var(--ink); font-size: 1.125rem; 
 button:not(.primary, .plain, .danger, [role], [aria-pressed]) { background: white }
 button:not(.primary, .plain, .danger, [role], [aria-pressed]):active { background: var(--paper) }
 input, select { min-height: 3.5rem; border: 2px solid var(--ink); background-color: white; font-size: 1.125rem }
+.problem { color: #a30d25; font-weight: 700 }
 label { font-size: 1.0625rem; font-weight: 700 }
 
 /* A sheet's body scrolls, and its buttons stay at the bottom. */
-dialog[open] {
+dialog[open]:not(.confirm) {
   display: flex;
   flex-direction: column;
   gap: 0;

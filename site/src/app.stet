@@ -1,3 +1,4 @@
+import widgets/dialog
 import widgets/toasts
 import ./state/cabinet
 import ./views/diagram { Diagram }
@@ -12,6 +13,7 @@ view Page() {
     </div>
     <Dock/>
     <OpenSheet/>
+    <dialog.ConfirmDialog/>
     <toasts.ToastList dismiss_label="Close notice"/>
   </main>
 }

@@ -13,6 +13,7 @@ live saved = storage.slot(
   "collection",
   sample_collection(),
   area: :unsent,
+  shows_notice: false,
   on.outside_change: forget_history(),
 )
 
@@ -21,6 +22,8 @@ var last_change = ""
 
 pub live owned = @saved.value
 pub live arranged = arrange(@owned)
+pub live is_unreadable = @saved.is_unreadable
+pub live has_failed_to_save = @saved.has_failed
 pub live can_undo = @history.can_undo()
 pub live can_redo = @history.can_redo()
 

@@ -11,6 +11,8 @@ pub type Sheet =
   | merge(Side, DieId, DieId)
   | coins
   | coin(number: Int)
+  | new_series
+  | backup
 
 var requested: Sheet? = none
 

@@ -1,5 +1,3 @@
-.problem { color: #a30d25; font-weight: 700 }
-
 .mark-picker { display: flex; align-items: center; justify-content: space-around; gap: 0.75rem }
 
 .flaws { display: grid; grid-template-columns: repeat(2, 3.75rem); gap: 0.5rem }

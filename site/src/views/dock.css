@@ -12,6 +12,7 @@
 }
 .pair { padding-inline: 0.75rem }
 
+.problem { padding: 0.5rem 0.75rem 0; line-height: 1.25; text-align: center }
 .prompt { padding: 0.65rem 0.75rem 0; font: 700 1.25rem/1.2 var(--font-heading); text-align: center }
 
 .verdict { display: flex; align-items: center; gap: 0.85rem; padding: 0.6rem 1rem; background: var(--trial); color: white }

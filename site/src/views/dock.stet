@@ -15,6 +15,7 @@ pub view Dock() {
     tabindex="-1"
     data-headline={hand.finding?.headline.name}
   >
+    <StorageWarning/>
     <div class="reading" role="status">
       if hand.finding is some(finding) { <VerdictBanner finding={finding}/> } else { <Prompt/> }
     </div>
@@ -33,6 +34,18 @@ pub view Dock() {
       }
     </div>
   </section>
+}
+
+view StorageWarning() {
+  if cabinet.has_failed_to_save {
+    <p class="problem" role="alert">
+      "This browser couldn't save your last change. Back up from More."
+    </p>
+  } else if cabinet.is_unreadable {
+    <p class="problem" role="alert">
+      "Your saved collection couldn't be read, so this is the sample."
+    </p>
+  }
 }
 
 view Prompt() {

@@ -6,6 +6,7 @@ import ./die_finder { FindDie }
 import ./die_form { FreshDie, RenameDie }
 import ./die_sheet { DieSheet }
 import ./merging { ConfirmMerge, FindTwin }
+import ./series { Backup, NewSeries }
 
 pub view OpenSheet() {
   sheet = sheets.current else return
@@ -20,6 +21,8 @@ pub view OpenSheet() {
       :merge(side, first, second) => <ConfirmMerge side={side} first={first} second={second}/>
       :coins => <CoinList/>
       :coin(number) => <CoinSheet number={number}/>
+      :new_series => <NewSeries/>
+      :backup => <Backup/>
     }
   </dialog.Sheet>
 }

@@ -1,0 +1,70 @@
+// The collection as a whole: starting another, and keeping a copy of it in a file.
+import browser
+import icons { Icon }
+import json
+import uploads
+import widgets/dialog
+import ../rules/collection { Collection }
+import ../state/cabinet
+import ../state/hand
+import ../state/sheets
+import ./sheet_parts { SheetBody }
+
+pub view NewSeries() {
+  var name = ""
+
+  <form on.submit={await replace_collection(Collection(@name.trim()))}>
+    <SheetBody title="Start a new series">
+      <p>"You get an empty diagram, in place of this one. Its dies are added as you keep coins."</p>
+      <label>"Name of the series" <input autocomplete="off" value={edit @name}/></label>
+    </SheetBody>
+    <div class="pair">
+      <button type="button" on.click={sheets.close()}>"Cancel"</button>
+      <button class="primary" disabled={@name.is_blank()}>"Start"</button>
+    </div>
+  </form>
+}
+
+pub view Backup() {
+  var is_refused = false
+
+  action restore(file: File) {
+    skip if running
+
+    text = await Files.read_text(file)
+    found = json.try_decode<Collection>(text else "")
+    @is_refused = found is none
+    if found is some(restored) { await replace_collection(restored) }
+  }
+
+  <SheetBody title="Back up or restore">
+    <p>
+      "Your collection is kept only in this browser. A backup file guards it, or carries it to another device."
+    </p>
+    <button on.click={Files.download(File([json.encode(cabinet.owned)], "die-links.json"))}>
+      <Icon name={icons.download}/>"Save a backup"
+    </button>
+    <uploads.FileButton on.files={for file in value { restore(file) }}>
+      <Icon name={icons.upload}/>"Restore a backup"
+    </uploads.FileButton>
+    if @is_refused {
+      <p class="problem" role="alert">"That isn't a sound backup, so nothing was changed."</p>
+    }
+  </SheetBody>
+  <div class="pair"><button class="primary" on.click={sheets.close()}>"Done"</button></div>
+}
+
+fn replace_collection(take other: Collection) {
+  leaving = "{cabinet.owned.series}, with {cabinet.owned.coins.size.with_noun("coin", "coins")}"
+  is_sure = await dialog.confirm(
+    "Replace your collection?",
+    detail: "{leaving}, will be gone unless you have a backup.",
+    accept: "Replace it",
+    decline: "Leave it",
+    is_destructive: true,
+  )
+  if not is_sure { return }
+  hand.dismiss()
+  sheets.close()
+  cabinet.make(:replace(other))
+}
