@@ -25,7 +25,9 @@
 
 .masthead { text-align: center }
 .masthead h1 { font-size: clamp(1.6rem, 5cqw, 2.4rem); line-height: 1.15; overflow-wrap: anywhere }
-.totals { margin-top: 0.2rem; color: var(--soft-ink); font-weight: 600 }
+.masthead > * { margin: 0 }
+.totals { font-weight: 700 }
+.hint { font-size: 0.9375rem; color: var(--soft-ink) }
 
 [data-headline="duplicate"] { --trial: #9a3412 }
 [data-headline="pairing"] { --trial: #1740b8 }
@@ -87,4 +89,10 @@ dialog .pair { flex: none; margin: 0 }
 @media (orientation: landscape) and (min-width: 36rem) {
   .app { flex-direction: row }
   .toasts { --toasts-inset: auto auto 1rem 1rem }
+}
+
+.large-screen-only { display: none }
+@media (orientation: landscape) and (min-height: 40rem) {
+  .large-screen-only { display: block }
+  .small-screen-only { display: none }
 }

@@ -1,15 +1,19 @@
 import widgets/dialog
 import widgets/toasts
+import ./rules/sample { sample_series }
 import ./state/cabinet
-import ./views/diagram { Diagram }
+import ./state/hand
+import ./views/diagram { Diagram, EmptyDiagram }
 import ./views/dock { Dock }
+import ./views/legend { Legend }
 import ./views/open_sheet { OpenSheet }
 
 view Page() {
   <main class="app light">
     <div class="tabletop">
       <Masthead/>
-      <Diagram/>
+      if hand.plan.markers.is_empty() { <EmptyDiagram/> } else { <Diagram/> }
+      <Legend class="small-screen-only"/>
     </div>
     <Dock/>
     <OpenSheet/>
@@ -27,5 +31,8 @@ view Masthead() {
   <header class="masthead">
     <h1>{cabinet.owned.series}</h1>
     <p class="totals">"{coin_count} · {die_count} · {chain_count}"</p>
+    if cabinet.owned.series == sample_series {
+      <p class="hint">"A made-up series. Start your own from More."</p>
+    }
   </header>
 }

@@ -16,3 +16,13 @@ test "each die is drawn with its telltale" {
   expect text_of(tab, ".marker:has([data-flaw=crack])")
     == "Cracked crown | Broken arm | Split chin | Rim crack"
 }
+
+test "the sample says that it's made up, and an empty series says how to begin" {
+  tab = open_tab("/")
+  expect tab.is_visible("A made-up series. Start your own from More.")
+  for step in ["More", "Start a new series"] { tab.click(step) }
+  tab.type("Name of the series", "Short cross")
+  for step in ["Start", "Replace it"] { tab.click(step) }
+  expect not tab.is_visible("A made-up series. Start your own from More.")
+  expect tab.is_visible("No dies yet. Add the front and the back of your first coin, and keep it.")
+}

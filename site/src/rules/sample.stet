@@ -2,6 +2,8 @@
 import ./collection { Collection }
 import ./dies { DieId, Flaw, Name, Pick, Spot, Telltale }
 
+pub const sample_series = "Pennies of King Aldric"
+
 table SampleDie | called: Name    | flaw: Flaw | spot: Spot {
   cracked_crown | "Cracked crown" | :crack     | :top
   ring_nose     | "Ring nose"     | :ring      | :middle
@@ -35,7 +37,7 @@ const sample_coins: List<(SampleDie, SampleDie, Text)> = [
 ]
 
 pub fn sample_collection() -> Collection {
-  var made = Collection("Pennies of King Aldric"), ids = Map<SampleDie, DieId>()
+  var made = Collection(sample_series), ids = Map<SampleDie, DieId>()
   for (front, back, note) in sample_coins {
     {
       coin = made.keep(front.pick(ids), back.pick(ids))

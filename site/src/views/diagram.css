@@ -99,6 +99,10 @@
   -webkit-line-clamp: 2;
 }
 
+.first-coin { --die-size: 6rem; max-width: 20rem; padding-block: 2.5rem; font-size: 1.1875rem; font-weight: 600; text-align: center }
+.first-coin div { display: flex; align-items: center; gap: 0.5rem; margin-bottom: 1rem }
+.first-coin hr { flex: 1; border: none; border-top: 6px dashed var(--ink) }
+
 /* With room to spare, the names go beside the markers. */
 @container (min-width: 38rem) {
   .diagram { --step: 1.65rem; --die-size: 5.5rem; --rail-width: 37%; --line-inset: calc(var(--rail-width) - 6px) }

@@ -19,6 +19,17 @@ pub view Diagram() {
   </section>
 }
 
+pub view EmptyDiagram() {
+  <section class="first-coin">
+    <div>
+      <DieArt side={:front} flaw={:crack} spot={:top}/>
+      <hr/>
+      <DieArt side={:back} flaw={:pellet} spot={:top_left}/>
+    </div>
+    <p>"No dies yet. Add the front and the back of your first coin, and keep it."</p>
+  </section>
+}
+
 view OwnedLines() {
   <Lane>
     for line in hand.plan.lines key (line.front, line.back) {

@@ -43,9 +43,9 @@
 }
 
 @media (orientation: landscape) and (min-height: 40rem) {
-  .dock { --die-size: 7rem; gap: 1rem; padding-bottom: 1.5rem }
+  .dock { --die-size: clamp(3rem, 40vh - 13rem, 8rem); gap: 1rem; padding-bottom: 1.5rem }
   .pair { padding-inline: 1.5rem }
   .verdict { padding: 1rem 1.5rem }
-  .slot { flex-direction: column; justify-content: center; height: 12.5rem; text-align: center }
+  .slot { flex-direction: column; justify-content: center; height: calc(var(--die-size) + 5.25rem); text-align: center }
   .slot strong { font-size: 1.125rem; line-height: 1.25 }
 }

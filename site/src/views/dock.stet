@@ -6,6 +6,7 @@ import ../state/cabinet
 import ../state/hand
 import ../state/sheets
 import ./die_art { DieArt }
+import ./legend { Legend }
 import ./more_menu { MoreMenu }
 
 pub view Dock() {
@@ -15,6 +16,7 @@ pub view Dock() {
     tabindex="-1"
     data-headline={hand.finding?.headline.name}
   >
+    <Legend class="large-screen-only"/>
     <StorageWarning/>
     <div class="reading" role="status">
       if hand.finding is some(finding) { <VerdictBanner finding={finding}/> } else { <Prompt/> }
