@@ -35,6 +35,7 @@
 
 /* Every control is big enough for a thumb. */
 button { min-height: 3.5rem; border: 2px solid var(--ink); font-size: 1.125rem; font-weight: 700; white-space: normal; touch-action: manipulation }
+.settling :is(.pair, .toast) button { pointer-events: none }
 .pair { display: grid; grid-auto-flow: column; grid-auto-columns: minmax(0, 1fr); gap: 0.625rem }
 
 button:not(.primary, .plain, .danger, [role], [aria-pressed]) { background: white }
@@ -58,7 +59,7 @@ dialog[open]:not(.confirm) {
 }
 dialog > form { display: contents }
 dialog .pair { flex: none; margin: 0 }
-.sheet-body { display: flex; flex-direction: column; gap: 0.875rem; padding: 1.25rem 1rem 1rem; overflow-y: auto; overflow-wrap: anywhere }
+.sheet-body { display: flex; flex-direction: column; gap: 0.875rem; padding: 1.25rem 1rem 1rem; overflow-y: auto; overflow-wrap: break-word }
 .sheet-body > * { flex: none; margin: 0 }
 .sheet-body h2 { font: 700 1.6rem/1.15 var(--font-heading); outline: none }
 .sheet-body + .pair { padding: 0.75rem; border-top: 2px solid var(--rule) }
@@ -67,6 +68,7 @@ dialog .pair { flex: none; margin: 0 }
 
 .entries { padding: 0; list-style: none }
 .entries li { display: flex; align-items: center; justify-content: space-between; gap: 0.75rem; margin: 0; padding-block: 0.5rem; border-top: 1px solid var(--rule) }
+.entries span, .die-summary { overflow-wrap: anywhere }
 .entries small { display: block; font-size: 1rem; color: var(--soft-ink) }
 .entries button { flex: none }
 

@@ -1,28 +1,30 @@
 import test_tabs { css, open_tab }
-import ./helpers { add_die, drawn_lines, sample_lines, sample_totals, text_of, totals, verdict }
+import ./helpers {
+  add_die, drawn_lines, press, sample_lines, sample_totals, text_of, totals, verdict,
+}
 
 with test_tabs
 
 test "a die is found by a part of its name, among those of its own side" {
   tab = open_tab("/")
-  tab.click("Find or add a front die")
+  press(tab, ["Find or add a front die"])
   tab.type("Search by telltale", "cr")
   expect text_of(tab, "[role=option] strong") == "Chipped crown | Collar cross | Cracked crown"
   expect text_of(tab, "[role=option] small")
     == "Chain C · 1 coin | Chain C · 1 coin | Chain A · 3 coins"
-  tab.click(css("[role=option] strong", text: "Collar cross"))
+  press(tab, [css("[role=option] strong", text: "Collar cross")])
   expect text_of(tab, ".marker[aria-pressed=true]") == "Collar cross"
 }
 
 test "a new die joins the collection only if its coin is kept" {
   tab = open_tab("/")
   add_die(tab, "front", "Squint")
-  tab.click("Back: Rim crack")
+  press(tab, ["Back: Rim crack"])
   expect verdict(tab) == "New pairing | Adds a die to Chain C, making 4 dies."
   expect drawn_lines(tab, ".trial-line") == ["Squint + Rim crack"]
   expect totals(tab) == sample_totals
   is_kept = each(true, false)
-  tab.click(if is_kept { "Keep coin" } else { "Dismiss" })
+  press(tab, [if is_kept { "Keep coin" } else { "Dismiss" }])
   expect tab.is_visible("Front: Squint") == is_kept
   tab.reload()
   expect totals(tab) == (if is_kept { "13 coins · 15 dies · 3 chains" } else { sample_totals })
@@ -36,17 +38,17 @@ test "two new dies start a chain, and need no typing" {
   add_die(tab, "back", " ")
   expect verdict(tab) == "New pairing | You have no coin from either die. It starts a new chain."
   expect drawn_lines(tab, ".trial-line") == ["Crack at top + Crack at top"]
-  tab.click("Keep coin")
+  press(tab, ["Keep coin"])
   expect totals(tab) == "13 coins · 16 dies · 4 chains"
 }
 
 test "a search that finds nothing becomes a new die, which can be corrected" {
   tab = open_tab("/")
-  tab.click("Find or add a back die")
+  press(tab, ["Find or add a back die"])
   tab.type("Search by telltale", "Hlao")
-  for step in ["New die", "Ring", "Bottom left", "Try this die", "Edit Hlao"] { tab.click(step) }
+  press(tab, ["New die", "Ring", "Bottom left", "Try this die", "Edit Hlao"])
   tab.type("Name", "Halo")
-  tab.click("Try this die")
+  press(tab, ["Try this die"])
   expect text_of(tab, ".marker.fresh:has([data-flaw=ring])") == "Halo"
   expect tab.attribute(css(".fresh .telltale"), "transform") == "translate(-22 22)"
 }
@@ -55,6 +57,6 @@ test "a name that's taken is refused, and a form that's left changes nothing" {
   tab = open_tab("/")
   add_die(tab, "front", "long CURL")
   expect tab.is_visible("You already have a front die called Long curl.")
-  tab.click("Cancel")
+  press(tab, ["Cancel"])
   expect tab.is_visible("Coin in hand? Tap its two dies.") and tab.count(css(".marker")) == 14
 }

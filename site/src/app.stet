@@ -3,13 +3,14 @@ import widgets/toasts
 import ./rules/sample { sample_series }
 import ./state/cabinet
 import ./state/hand
+import ./state/sheets
 import ./views/diagram { Diagram, EmptyDiagram }
 import ./views/dock { Dock }
 import ./views/legend { Legend }
 import ./views/open_sheet { OpenSheet }
 
 view Page() {
-  <main class="app light">
+  <main class="app light" class.settling={sheets.is_settling}>
     <div class="tabletop">
       <Masthead/>
       if hand.plan.markers.is_empty() { <EmptyDiagram/> } else { <Diagram/> }

@@ -1,5 +1,5 @@
 import test_tabs { open_tab }
-import ./helpers { drawn_lines, sample_lines, sample_totals, text_of, totals }
+import ./helpers { drawn_lines, press, sample_lines, sample_totals, text_of, totals }
 
 with test_tabs
 
@@ -20,9 +20,9 @@ test "each die is drawn with its telltale" {
 test "the sample says that it's made up, and an empty series says how to begin" {
   tab = open_tab("/")
   expect tab.is_visible("A made-up series. Start your own from More.")
-  for step in ["More", "Start a new series"] { tab.click(step) }
+  press(tab, ["More", "Start a new series"])
   tab.type("Name of the series", "Short cross")
-  for step in ["Start", "Replace it"] { tab.click(step) }
+  press(tab, ["Start", "Replace it"])
   expect not tab.is_visible("A made-up series. Start your own from More.")
   expect tab.is_visible("No dies yet. Add the front and the back of your first coin, and keep it.")
 }

@@ -1,11 +1,11 @@
 import test_tabs { css, open_tab, wait }
-import ./helpers { drawn_lines, open_die, sample_lines, text_of, totals, try_pair, verdict }
+import ./helpers { drawn_lines, open_die, press, sample_lines, text_of, totals, try_pair, verdict }
 
 with test_tabs
 
 test "the coins are listed newest first, and can be searched by either die" {
   tab = open_tab("/")
-  tab.click("My coins")
+  press(tab, ["My coins"])
   expect tab.count(css("td strong")) == 12
   tab.type("Search coins", "moon")
   wait(1s)
@@ -15,24 +15,24 @@ test "the coins are listed newest first, and can be searched by either die" {
 
 test "a note shows up when its coin is offered again, unless it was canceled" {
   tab = open_tab("/")
-  tab.click("My coins")
+  press(tab, ["My coins"])
   for (note, button) in [(" Holed ", "Save"), ("Perfect", "Cancel")] {
-    tab.click("Edit coin 7")
+    press(tab, ["Edit coin 7"])
     tab.type("Note", note)
-    tab.click(button)
+    press(tab, [button])
   }
 
-  tab.click("Done")
+  press(tab, ["Done"])
   try_pair(tab, "Long curl", "Low moon")
   expect verdict(tab) == "Duplicate | You own 1 of this pair: No. 7 (Holed)."
 }
 
 test "removing a coin can break a chain in two, and Undo mends it" {
   tab = open_tab("/")
-  for step in ["My coins", "Edit coin 4", "Remove this coin"] { tab.click(step) }
+  press(tab, ["My coins", "Edit coin 4", "Remove this coin"])
   expect totals(tab) == "11 coins · 14 dies · 4 chains"
   expect drawn_lines(tab) == sample_lines.filter(line => line != "Split chin + Low moon")
-  tab.click("Undo")
+  press(tab, ["Undo"])
   expect drawn_lines(tab) == sample_lines
 }
 
@@ -40,14 +40,11 @@ test "a die outlives its last coin, is no chain to bridge to, and can then be re
   tab = open_tab("/")
   open_die(tab, "Front", "Ring nose")
   expect not tab.is_visible("Remove this die")
-  for step in ["Done", "Dismiss", "My coins", "Edit coin 5", "Remove this coin", "Done"] {
-    tab.click(step)
-  }
+  press(tab, ["Done", "Dismiss", "My coins", "Edit coin 5", "Remove this coin", "Done"])
 
   expect text_of(tab, ".band.loose") == "No coin yet"
   try_pair(tab, "Ring nose", "Low moon")
   expect verdict(tab) == "New pairing | Adds a die to Chain B, making 8 dies."
-  tab.click("Edit Ring nose")
-  tab.click("Remove this die")
+  press(tab, ["Edit Ring nose", "Remove this die"])
   expect totals(tab) == "11 coins · 13 dies · 3 chains" and tab.is_disabled("Keep coin")
 }

@@ -1,6 +1,6 @@
 import test_tabs { css, open_tab }
 import ./helpers {
-  begin_merge, drawn_lines, open_die, sample_lines, sample_totals, text_of, totals, try_pair,
+  begin_merge, drawn_lines, open_die, press, sample_lines, sample_totals, text_of, totals, try_pair,
 }
 
 with test_tabs
@@ -8,12 +8,12 @@ with test_tabs
 test "a die keeps its lines and its mark when it's renamed, and the trial goes on" {
   tab = open_tab("/")
   try_pair(tab, "Long curl", "Rim crack")
-  tab.click("Edit Long curl")
+  press(tab, ["Edit Long curl"])
   expect text_of(tab, ".entries strong") == "With Hollow heart | With Low moon"
   expect text_of(tab, ".entries small") == "No. 2 (Full flan, old toning) | No. 7"
-  tab.click("Rename")
+  press(tab, ["Rename"])
   tab.type("Name", "Long lock")
-  tab.click("Save")
+  press(tab, ["Save"])
   expect drawn_lines(tab) == sample_lines.map(line => line.replace("Long curl", "Long lock"))
   expect text_of(tab, ".marker.front:has([data-flaw=crescent])") == "Long lock"
   expect drawn_lines(tab, ".trial-line") == ["Long lock + Rim crack"]
@@ -22,7 +22,7 @@ test "a die keeps its lines and its mark when it's renamed, and the trial goes o
 test "only the other dies of the same side are offered for a merge" {
   tab = open_tab("/")
   open_die(tab, "Front", "Cracked crown")
-  tab.click("Merge")
+  press(tab, ["Merge"])
   tab.type("Search by telltale", "cr")
   expect text_of(tab, "[role=option] strong") == "Chipped crown | Collar cross"
 }
@@ -30,43 +30,42 @@ test "only the other dies of the same side are offered for a merge" {
 test "a merge keeps every coin under the chosen name, and Undo returns them" {
   tab = open_tab("/")
   begin_merge(tab, "Back", "Broken arm", "Stray pellet")
-  tab.click("Keep the name Broken arm")
+  press(tab, ["Keep the name Broken arm"])
   expect tab.has_text(css("dialog"), "Broken arm will have 4 coins.")
-  tab.click("Merge dies")
+  press(tab, ["Merge dies"])
   expect totals(tab) == "12 coins · 13 dies · 3 chains" and text_of(tab, ".count") == "×3"
   expect drawn_lines(tab).has("Ring nose + Broken arm")
-  tab.click("Undo")
+  press(tab, ["Undo"])
   expect drawn_lines(tab) == sample_lines and text_of(tab, ".count") == "×2"
 }
 
 test "a merge can be undone on another day, and a coin bought since then stays" {
   tab = open_tab("/")
   begin_merge(tab, "Front", "Chipped crown", "Cracked crown")
-  tab.click("Merge dies")
+  press(tab, ["Merge dies"])
   expect totals(tab) == "12 coins · 13 dies · 2 chains"
-  tab.click("Back: Low moon")
-  tab.click("Keep coin")
+  press(tab, ["Back: Low moon", "Keep coin"])
   tab.reload()
   open_die(tab, "Front", "Cracked crown")
   expect text_of(tab, ".merged small") == "Brought 1 coin"
-  tab.click("Undo merge of Chipped crown")
+  press(tab, ["Undo merge of Chipped crown"])
   expect drawn_lines(tab) == (sample_lines + ["Cracked crown + Low moon"]).sorted()
 }
 
 test "a merge that's canceled changes nothing" {
   tab = open_tab("/")
   begin_merge(tab, "Front", "Chipped crown", "Cracked crown")
-  tab.click("Cancel")
+  press(tab, ["Cancel"])
   expect totals(tab) == sample_totals and drawn_lines(tab) == sample_lines
 }
 
 test "a die that another tab merges away leaves the trial, and its sheet stays closed" {
   (first, second) = (open_tab("/"), open_tab("/"))
   open_die(first, "Front", "Chipped crown")
-  first.click(each("Rename", "Merge"))
+  press(first, [each("Rename", "Merge")])
   begin_merge(second, "Front", "Chipped crown", "Cracked crown")
-  second.click("Merge dies")
+  press(second, ["Merge dies"])
   expect first.count(css("dialog")) == 0 and first.is_visible("Coin in hand? Tap its two dies.")
-  second.click("Undo")
+  press(second, ["Undo"])
   expect first.count(css("dialog")) == 0
 }

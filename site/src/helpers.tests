@@ -1,5 +1,5 @@
-// These read the page back as someone looking at it would.
-import test_tabs { BrowserTab, css }
+// These work the page, and read it back, as a person would.
+import test_tabs { BrowserTab, css, wait }
 
 pub const sample_totals = "12 coins · 14 dies · 3 chains"
 
@@ -36,29 +36,33 @@ fn name_at(tab: BrowserTab, side: Str, top: Str) -> Text {
   text_of(tab, ".marker.{side}[style*='--top: {top};']")
 }
 
+// Each press is followed by a pause, or the page would take two of them for a double tap.
+pub fn press(tab: BrowserTab, targets: [Str]) {
+  for target in targets {
+    tab.click(target)
+    wait(400ms)
+  }
+}
+
 pub fn try_pair(tab: BrowserTab, front: Str, back: Str) {
-  tab.click("Front: {front}")
-  tab.click("Back: {back}")
+  press(tab, ["Front: {front}", "Back: {back}"])
 }
 
 pub fn verdict(tab: BrowserTab) -> Text { text_of(tab, ".verdict h2, .verdict p") }
 
 pub fn add_die(tab: BrowserTab, side: Str, name: Str) {
-  tab.click("Find or add a {side} die")
-  tab.click("New die")
+  press(tab, ["Find or add a {side} die", "New die"])
   tab.type("Name", name)
-  tab.click("Try this die")
+  press(tab, ["Try this die"])
 }
 
 pub fn open_die(tab: BrowserTab, side: Str, name: Str) {
   if tab.is_visible("Dismiss") { tab.click("Dismiss") }
-  tab.click("{side}: {name}")
-  tab.click("Edit {name}")
+  press(tab, ["{side}: {name}", "Edit {name}"])
 }
 
 // Stops at the last step, before anything has changed.
 pub fn begin_merge(tab: BrowserTab, side: Str, name: Str, twin: Str) {
   open_die(tab, side, name)
-  tab.click("Merge")
-  tab.click(css("[role=option] strong", text: twin))
+  press(tab, ["Merge", css("[role=option] strong", text: twin)])
 }

@@ -1,45 +1,43 @@
 import test_tabs { css, open_tab }
 import ./helpers {
-  add_die, begin_merge, drawn_lines, open_die, sample_lines, sample_totals, totals, try_pair,
+  add_die, begin_merge, drawn_lines, open_die, press, sample_lines, sample_totals, totals, try_pair,
 }
 
 with test_tabs
 
 test "a new series replaces the collection only after a yes" {
   tab = open_tab("/")
-  for step in ["More", "Start a new series"] { tab.click(step) }
+  press(tab, ["More", "Start a new series"])
   tab.type("Name of the series", "Short cross")
-  for step in ["Start", "Leave it"] { tab.click(step) }
+  press(tab, ["Start", "Leave it"])
   expect totals(tab) == sample_totals
-  for step in ["Start", "Replace it"] { tab.click(step) }
+  press(tab, ["Start", "Replace it"])
   expect totals(tab) == "0 coins · 0 dies · 0 chains" and tab.is_visible("Short cross")
   add_die(tab, "front", "Squint")
   add_die(tab, "back", "Halo")
-  tab.click("Keep coin")
+  press(tab, ["Keep coin"])
   expect totals(tab) == "1 coin · 2 dies · 1 chain" and drawn_lines(tab) == ["Squint + Halo"]
 }
 
 test "a backup carries the collection to another device, merges and all" {
   home = open_tab("/")
   begin_merge(home, "Front", "Chipped crown", "Cracked crown")
-  for step in ["Merge dies", "Dismiss", "More", "Back up or restore", "Save a backup"] {
-    home.click(step)
-  }
+  press(home, ["Merge dies", "Dismiss", "More", "Back up or restore", "Save a backup"])
 
   phone = open_tab("/", browser: "phone")
   phone.add_file("backup.json", "application/json", home.downloads()[0].body)
-  for step in ["More", "Back up or restore"] { phone.click(step) }
+  press(phone, ["More", "Back up or restore"])
   phone.type("Restore a backup", "backup.json")
-  phone.click("Replace it")
+  press(phone, ["Replace it"])
   expect totals(phone) == "12 coins · 13 dies · 2 chains"
   open_die(phone, "Front", "Cracked crown")
-  phone.click("Undo merge of Chipped crown")
+  press(phone, ["Undo merge of Chipped crown"])
   expect drawn_lines(phone) == sample_lines
 }
 
 test "a backup whose coins have two fronts is refused" {
   tab = open_tab("/")
-  for step in ["More", "Back up or restore", "Save a backup"] { tab.click(step) }
+  press(tab, ["More", "Back up or restore", "Save a backup"])
   damaged = tab.downloads()[0].text().replace(`"side":"back"`, `"side":"front"`)
   tab.add_file("backup.json", "application/json", damaged.bytes)
   tab.type("Restore a backup", "backup.json")
@@ -50,10 +48,10 @@ test "a backup whose coins have two fronts is refused" {
 test "a trial that's dismissed or abandoned leaves what's saved just as it was" {
   tab = open_tab("/")
   try_pair(tab, "Ring nose", "Low moon")
-  tab.click("Keep coin")
+  press(tab, ["Keep coin"])
   before = tab.stored(:unsent, "collection")
   add_die(tab, "front", "Squint")
-  tab.click("Back: Rim crack")
+  press(tab, ["Back: Rim crack"])
   if each(true, false) { tab.click("Dismiss") } else { tab.reload() }
   expect before is not none and tab.stored(:unsent, "collection") == before
 }
@@ -69,12 +67,12 @@ test "a coin that couldn't be saved is warned of, and is saved with the next one
   tab = open_tab("/")
   tab.set_storage_full(true)
   try_pair(tab, "Ring nose", "Low moon")
-  tab.click("Keep coin")
+  press(tab, ["Keep coin"])
   expect tab.is_visible("This browser couldn't save your last change. Back up from More.")
   expect totals(tab) == "13 coins · 14 dies · 2 chains"
   tab.set_storage_full(false)
   try_pair(tab, "Ring nose", "Rim crack")
-  tab.click("Keep coin")
+  press(tab, ["Keep coin"])
   expect tab.count(css(".problem")) == 0
   tab.reload()
   expect totals(tab) == "14 coins · 14 dies · 1 chain"

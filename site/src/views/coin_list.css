@@ -1,2 +1,4 @@
-strong, small { display: block; font-size: 1rem; white-space: normal }
+strong, small { display: block; font-size: 1rem; white-space: normal; overflow-wrap: anywhere }
 small { color: var(--soft-ink) }
+.coins :global(:is(td, th)) { padding: 0.5rem 0.35rem }
+.coins :global(tr > :nth-child(2)) { width: 100% }

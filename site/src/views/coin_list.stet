@@ -1,5 +1,6 @@
 // Every coin that's owned, and the sheet for noting or removing one.
 import fields
+import icons { Icon }
 import extra/data_table
 import ../state/cabinet
 import ../state/sheets
@@ -17,8 +18,8 @@ pub view CoinList() {
   })
 
   live columns = [
-    data_table.column("number", "No."),
-    data_table.column("front", "Dies", also_shows: ["back", "note"]),
+    data_table.column("number", "No.", sortable: false),
+    data_table.column("front", "Dies", sortable: false, also_shows: ["back", "note"]),
     data_table.column("edit", "Edit", sortable: false, has_data: false),
   ]
   live table = data_table.table(@rows, row => "{row.number}", @columns)
@@ -28,6 +29,7 @@ pub view CoinList() {
     <data_table.Table
       table={@table}
       label="Coins"
+      class="coins"
       cards={false}
       empty="Coins that you keep are listed here."
     >
@@ -41,7 +43,7 @@ pub view CoinList() {
             aria-label="Edit coin {row.number}"
             on.click={sheets.open(:coin(row.number))}
           >
-            "Edit"
+            <Icon name={icons.pencil}/>
           </button>
         }
       }

@@ -44,7 +44,7 @@ pub view Backup() {
     <button on.click={Files.download(File([json.encode(cabinet.owned)], "die-links.json"))}>
       <Icon name={icons.download}/>"Save a backup"
     </button>
-    <uploads.FileButton on.files={for file in value { restore(file) }}>
+    <uploads.FileButton multiple={false} on.files={for file in value { restore(file) }}>
       <Icon name={icons.upload}/>"Restore a backup"
     </uploads.FileButton>
     if @is_refused {

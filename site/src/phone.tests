@@ -1,0 +1,64 @@
+// These need real layout, and so they run in Chromium.
+import test_tabs { BrowserTab, css, open_blank_tab, wait }
+import ./helpers { press, sample_totals, totals, try_pair }
+
+with test_tabs
+
+fn open_phone(width: Int = 390, height: Int = 700) -> BrowserTab {
+  tab = open_blank_tab()
+  tab.resize(width, height)
+  tab.set_reduced_motion(true)
+  tab.visit("/")
+  tab
+}
+
+fn expect_thumb_sized(tab: BrowserTab, selector: Str) {
+  boxes = tab.bounding_boxes(css(selector))
+  expect not boxes.is_empty() and boxes.all(box => box.width >= 44.0 and box.height >= 44.0)
+}
+
+test "the page fits a small phone, and its buttons fit a thumb" {
+  set_time_limit(120s)
+  tab = open_phone(width: 320, height: 568)
+  try_pair(tab, "Ring nose", "Low moon")
+  expect not tab.overflows_horizontally(css("html"))
+  expect_thumb_sized(tab, ".marker, .dock button")
+  expect tab.bounding_box("Keep coin").y > 450.0
+  press(tab, ["Dismiss", "Find or add a front die", "New die"])
+  expect_thumb_sized(tab, "dialog button")
+  press(tab, ["Cancel", "My coins"])
+  expect_thumb_sized(tab, "dialog button")
+  expect not tab.overflows_horizontally(css(".sheet-body"))
+}
+
+test "the trial line really touches the two markers" {
+  set_time_limit(120s)
+  tab = open_phone(width: each(390, 1280))
+  try_pair(tab, "Ring nose", "Low moon")
+  line = tab.bounding_box(css(".trial-line"))
+  front = tab.bounding_box(css(".front[aria-pressed=true] .disc"))
+  back = tab.bounding_box(css(".back[aria-pressed=true] .disc"))
+  expect line.overlaps(front) and line.overlaps(back)
+  expect (line.y - front.y - front.height / 2.0).abs() < 2.0
+  expect (line.y + line.height - back.y - back.height / 2.0).abs() < 2.0
+}
+
+test "a double tap on a sheet's button doesn't fall through to Keep coin" {
+  set_time_limit(120s)
+  tab = open_phone()
+  press(tab, ["Back: Broken arm", "Find or add a front die", "New die"])
+  wait(1s)
+  expect tab.bounding_box("Try this die").overlaps(tab.bounding_box(css(".dock .primary")))
+  tab.point_at("Try this die", 60.0, 25.0)
+  for _ in 0..2 {
+    tab.pointer_down()
+    tab.pointer_up()
+    wait(150ms)
+  }
+
+  expect totals(tab) == sample_totals
+  wait(1s)
+  tab.pointer_down()
+  tab.pointer_up()
+  expect totals(tab) == "13 coins · 15 dies · 3 chains"
+}
