@@ -1,3 +1,4 @@
+import site
 import widgets/dialog
 import widgets/toasts
 import ./rules/sample { sample_series }
@@ -8,6 +9,18 @@ import ./views/diagram { Diagram, EmptyDiagram }
 import ./views/dock { Dock }
 import ./views/legend { Legend }
 import ./views/open_sheet { OpenSheet }
+
+// A fair in a field may have no signal.
+const config = site.Config {
+  base: "./",
+  offline: site.Offline { files: ["icon.png"] },
+  install: site.Install {
+    name: "Die Links at the Fair",
+    short_name: "Die Links",
+    icon: "icon.png",
+    theme_color: "#f4eddc",
+  },
+}
 
 view Page() {
   <main class="app light" class.settling={sheets.is_settling}>
