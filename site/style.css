@@ -37,6 +37,7 @@
 button { min-height: 3.5rem; border: 2px solid var(--ink); font-size: 1.125rem; font-weight: 700; white-space: normal; touch-action: manipulation }
 .settling :is(.pair, .toast) button { pointer-events: none }
 .pair { display: grid; grid-auto-flow: column; grid-auto-columns: minmax(0, 1fr); gap: 0.625rem }
+.pair > button { padding-inline: 0.5rem }
 
 button:not(.primary, .plain, .danger, [role], [aria-pressed]) { background: white }
 button:not(.primary, .plain, .danger, [role], [aria-pressed]):active { background: var(--paper) }
@@ -84,7 +85,7 @@ dialog .pair { flex: none; margin: 0 }
 @supports (anchor-name: --dock) {
   .toasts { --toasts-inset: auto 0.75rem calc(anchor(--dock top) + 0.5rem) auto }
 }
-:root:has(:modal) .toasts { --toasts-inset: 0.5rem 0.75rem auto auto }
+dialog[open] ~ .toasts { --toasts-inset: 0.5rem 0.75rem auto auto }
 .toast { align-items: center; border: 2px solid var(--ink); background: var(--highlight); font-size: 1.0625rem; font-weight: 600 }
 .toast button { min-width: 3rem; min-height: 3rem }
 

@@ -62,3 +62,13 @@ test "a double tap on a sheet's button doesn't fall through to Keep coin" {
   tab.pointer_up()
   expect totals(tab) == "13 coins · 15 dies · 3 chains"
 }
+
+test "a bridge that's kept stays in view, though its chains are rearranged" {
+  set_time_limit(120s)
+  tab = open_phone()
+  try_pair(tab, "Ring nose", "Rim crack")
+  press(tab, ["Keep coin"])
+  wait(1s)
+  marker = tab.bounding_box("Back: Rim crack")
+  expect 0.0 <= marker.y and marker.y + marker.height <= tab.bounding_box(css(".dock")).y
+}

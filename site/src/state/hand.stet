@@ -17,6 +17,7 @@ pub fn choose(side: Side, pick: Pick) {
   claim never uses Storage
 
   cabinet.hide_notice()
+  follow.stop()
   @picks = @trial.picking(side, pick)
   Window.scroll_into_view(marker_id(pick, side))
 }
@@ -37,4 +38,13 @@ pub fn keep() {
   (front, back) = @trial.pair() else return
   cabinet.make(:keep(front, back))
   dismiss()
+  if cabinet.owned.coins.last() is some(coin) { follow(marker_id(:known(coin.back.die), :back)) }
+}
+
+// Chains may be rearranged, so this scrolls to a marker once it has glided to its place.
+pub action follow(id: HtmlName) {
+  restart if running
+
+  await sleep(500ms)
+  Window.scroll_into_view(id)
 }

@@ -32,13 +32,13 @@
 }
 .slot.vacant { border-style: dashed }
 .slot strong { --lines: 2; font-size: 1rem; font-weight: 700 }
-.slot small { font-size: 0.9375rem; color: var(--soft-ink) }
+.slot small { font-size: 0.9375rem; font-weight: 500; white-space: nowrap; color: var(--soft-ink) }
 .blank { flex: none; display: grid; place-items: center; width: var(--die-size); height: var(--die-size); border-radius: 50%; background: var(--paper) }
 
 .verdict p, .slot strong { display: -webkit-box; -webkit-box-orient: vertical; -webkit-line-clamp: var(--lines); overflow: hidden; overflow-wrap: anywhere }
 
 @media (orientation: landscape) and (min-width: 36rem) {
-  .dock { width: clamp(19rem, 36vw, 28rem); overflow-y: auto; border-top: none; border-left: 3px solid var(--ink) }
+  .dock { width: clamp(20.25rem, 36vw, 28rem); overflow-y: auto; border-top: none; border-left: 3px solid var(--ink) }
   .reading { margin-top: auto }
 }
 

@@ -84,9 +84,7 @@ view Slot(side: Side) {
       <DieArt side={side} flaw={telltale.flaw} spot={telltale.spot}/>
       <span>
         <strong>{telltale.name}</strong>
-        <small>
-          if pick is :known(_) { "Edit or merge" } else { "Edit" }
-        </small>
+        <small>"Edit die"</small>
       </span>
     </button>
   } else {

@@ -1,6 +1,7 @@
 // Merging takes two steps: find the twin, and then choose whose name lives on.
 import icons { Icon }
 import ../rules/dies { DieId, Side }
+import ../rules/layout { marker_id }
 import ../state/cabinet
 import ../state/hand
 import ../state/sheets
@@ -27,6 +28,7 @@ pub view ConfirmMerge(side: Side, first: DieId, second: DieId) {
   fn merge() {
     hand.choose(side, :known(@kept))
     cabinet.make(:merge(gone: if @kept == first { second } else { first }, kept: @kept))
+    hand.follow(marker_id(:known(@kept), side))
     sheets.close()
   }
 
