@@ -1,5 +1,5 @@
 // Everything that the page can do to the collection.
-import ./coins { is_same_coin }
+import ./coins { Coin, is_same_coin }
 import ./collection { Collection }
 import ./dies { DieId, Pick, Telltale }
 import ./verdicts { judge }
@@ -22,6 +22,13 @@ pub fn apply(edit owned: Collection, change: Change) -> Text {
   claim if change is :rename(_, _) | :merge(_, _) | :unmerge(_) | :remove_die(_) {
     owned.coins.size == old owned.coins.size
       and (every at, coin in old owned.coins { is_same_coin(owned.coins[at], coin) })
+  }
+
+  // Nor can keeping another coin, or writing a note.
+  claim if change is :keep(_, _) | :write_note(_, _) {
+    every at, coin in old owned.coins {
+      is_same_coin(Coin { ..owned.coins[at], note: coin.note }, coin)
+    }
   }
 
   match change {

@@ -65,6 +65,10 @@ pub fn Collection.keep(edit self, front: Pick, back: Pick) -> Coin {
   claim if fails { identical(self, old self) } else { @coins == old @coins + [result] }
   claim if succeeds and front is :known(id) { result.front.die == id }
   claim if succeeds and back is :known(id) { result.back.die == id }
+  claim if succeeds {
+    result.front.original() == result.front.die and result.back.original() == result.back.die
+  }
+
   claim every id, die in old @dies { @dies.get(id) == die }
 
   if not (@accepts(front, :front) and @accepts(back, :back)) { fail Refusal.no_such_die }
@@ -97,6 +101,10 @@ pub fn Collection.rename(edit self, id: DieId, telltale: Telltale) {
 }
 
 pub fn Collection.can_merge(self, gone: DieId, kept: DieId) -> Bool {
+  claim result
+    == (gone != kept
+      and (any side: Side { @has_standing(gone, side) and @has_standing(kept, side) }))
+
   side = @dies.get(gone)?.side else return false
   gone != kept and @has_standing(gone, side) and @has_standing(kept, side)
 }
