@@ -63,6 +63,7 @@ dialog .pair { flex: none; margin: 0 }
 .sheet-body { display: flex; flex-direction: column; gap: 0.875rem; padding: 1.25rem 1rem 1rem; overflow-y: auto; overflow-wrap: break-word }
 .sheet-body > * { flex: none; margin: 0 }
 .sheet-body h2 { font: 700 1.6rem/1.15 var(--font-heading); outline: none }
+.sheet-body nav button { min-width: 3rem; min-height: 3rem }
 .sheet-body + .pair { padding: 0.75rem; border-top: 2px solid var(--rule) }
 .sheet-body [role="listbox"] { height: 50dvh; max-height: none; padding: 0; border: none; box-shadow: none; overflow-y: auto }
 .sheet-body [role="option"] { flex: none; height: auto; padding: 0.5rem; border: none }
@@ -80,12 +81,11 @@ dialog .pair { flex: none; margin: 0 }
 [role="menu"] { border: 2px solid var(--ink) }
 [role="menuitem"] { gap: 0.75rem; padding-inline: 1rem; border: none }
 
-/* A notice keeps clear of the dock, and of the buttons of any sheet that's open. */
+/* A notice sits just above the dock, where a thumb can reach its Undo. */
 .toasts { --toasts-inset: auto 0.75rem 12.75rem auto }
 @supports (anchor-name: --dock) {
   .toasts { --toasts-inset: auto 0.75rem calc(anchor(--dock top) + 0.5rem) auto }
 }
-dialog[open] ~ .toasts { --toasts-inset: 0.5rem 0.75rem auto auto }
 .toast { align-items: center; border: 2px solid var(--ink); background: var(--highlight); font-size: 1.0625rem; font-weight: 600 }
 .toast button { min-width: 3rem; min-height: 3rem }
 

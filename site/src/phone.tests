@@ -72,3 +72,14 @@ test "a bridge that's kept stays in view, though its chains are rearranged" {
   marker = tab.bounding_box("Back: Rim crack")
   expect 0.0 <= marker.y and marker.y + marker.height <= tab.bounding_box(css(".dock")).y
 }
+
+test "a long list of coins has pages that a thumb can turn" {
+  set_time_limit(120s)
+  tab = open_phone()
+  for _ in 0..14 {
+    press(tab, ["Front: Ring nose", "Back: Stray pellet", "Keep coin"])
+  }
+
+  press(tab, ["My coins"])
+  expect_thumb_sized(tab, "dialog nav button")
+}

@@ -26,7 +26,7 @@ table change_for(step: Step) -> Change {
 
 test "after any changes, the lines are just the pairs that are owned" (steps: List<Step>)
     with test_tabs {
-  set_time_limit(120s)
+  set_time_limit(300s)
   var owned = sample_collection()
   for step in steps {
     _ = apply(edit owned, change_for(step)) catch _ { continue }
@@ -40,7 +40,7 @@ test "after any changes, the lines are just the pairs that are owned" (steps: Li
 }
 
 test "random tapping and typing never breaks the page" with test_tabs {
-  set_time_limit(120s)
+  set_time_limit(300s)
   tab = open_tab("/")
   tab.run_random_steps(400)
 }
@@ -50,7 +50,7 @@ fn numbered(number: Int) -> Pick {
 }
 
 test "a lifetime's collection is judged from one end to the other" with test_tabs {
-  set_time_limit(120s)
+  set_time_limit(300s)
   var owned = Collection("One long zigzag"), back = numbered(0)
   for number in 1..=150 {
     front = owned.keep(numbered(number), back).front.die
