@@ -1,5 +1,5 @@
 // These work the page, and read it back, as a person would.
-import test_tabs { BrowserTab, css, wait }
+import test_tabs { BoundingBox, BrowserTab, css, open_blank_tab, wait }
 
 pub const sample_totals = "12 coins · 14 dies · 3 chains"
 
@@ -65,4 +65,42 @@ pub fn open_die(tab: BrowserTab, side: Str, name: Str) {
 pub fn begin_merge(tab: BrowserTab, side: Str, name: Str, twin: Str) {
   open_die(tab, side, name)
   press(tab, ["Merge", css("[role=option] strong", text: twin)])
+}
+
+pub fn rename_die(tab: BrowserTab, side: Str, name: Str, typed: Str) {
+  open_die(tab, side, name)
+  press(tab, ["Rename"])
+  tab.type("Name", typed)
+  press(tab, ["Save"])
+}
+
+pub fn open_phone(width: Int = 390, height: Int = 700) -> BrowserTab {
+  tab = open_blank_tab()
+  tab.resize(width, height)
+  tab.set_reduced_motion(true)
+  tab.visit("/")
+  tab
+}
+
+pub fn expect_thumb_sized(tab: BrowserTab, selector: Str) {
+  boxes = tab.bounding_boxes(css(selector))
+  expect not boxes.is_empty() and boxes.all(box => box.width >= 44.0 and box.height >= 44.0)
+}
+
+// This allows a pixel, since lettering is a little taller than its closely set lines.
+pub fn encloses(outer: BoundingBox, inner: BoundingBox) -> Bool {
+  outer.x - 1.0 <= inner.x
+    and outer.y - 1.0 <= inner.y
+    and inner.x + inner.width <= outer.x + outer.width + 1.0
+    and inner.y + inner.height <= outer.y + outer.height + 1.0
+}
+
+// An inline part's box takes in all its lines, even those that are cut off, so this notices a cut.
+pub fn expect_each_encloses(tab: BrowserTab, holder: Str, part: Str) {
+  holders = tab.bounding_boxes(css(holder))
+  parts = tab.bounding_boxes(css("{holder} {part}"))
+  expect holders.size == parts.size
+  for at, box in holders {
+    expect encloses(box, parts[at])
+  }
 }

@@ -1,21 +1,8 @@
 // These need real layout, and so they run in Chromium.
-import test_tabs { BrowserTab, css, open_blank_tab, wait }
-import ./helpers { press, sample_totals, totals, try_pair }
+import test_tabs { css, wait }
+import ./helpers { expect_thumb_sized, open_phone, press, sample_totals, totals, try_pair }
 
 with test_tabs
-
-fn open_phone(width: Int = 390, height: Int = 700) -> BrowserTab {
-  tab = open_blank_tab()
-  tab.resize(width, height)
-  tab.set_reduced_motion(true)
-  tab.visit("/")
-  tab
-}
-
-fn expect_thumb_sized(tab: BrowserTab, selector: Str) {
-  boxes = tab.bounding_boxes(css(selector))
-  expect not boxes.is_empty() and boxes.all(box => box.width >= 44.0 and box.height >= 44.0)
-}
 
 test "the page fits a small phone, and its buttons fit a thumb" {
   set_time_limit(120s)

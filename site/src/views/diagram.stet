@@ -109,6 +109,6 @@ view DieMarker(marker: Marker) {
       <DieArt side={marker.side} flaw={marker.telltale.flaw} spot={marker.telltale.spot}/>
       if is_picked { <span class="tick"><Icon name={icons.check}/></span> }
     </span>
-    <span class="name">{marker.telltale.name}</span>
+    <span class="name"><bdi>{marker.telltale.name}</bdi></span>
   </button>
 }

@@ -83,7 +83,7 @@ view Slot(side: Side) {
     >
       <DieArt side={side} flaw={telltale.flaw} spot={telltale.spot}/>
       <span>
-        <strong>{telltale.name}</strong>
+        <strong><bdi>{telltale.name}</bdi></strong>
         <small>"Edit die"</small>
       </span>
     </button>
