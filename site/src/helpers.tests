@@ -1,4 +1,5 @@
 // These work the page, and read it back, as a person would.
+import random
 import test_tabs { BoundingBox, BrowserTab, css, open_blank_tab, wait }
 
 pub const sample_totals = "12 coins · 14 dies · 3 chains"
@@ -103,4 +104,28 @@ pub fn expect_each_encloses(tab: BrowserTab, holder: Str, part: Str) {
   for at, box in holders {
     expect encloses(box, parts[at])
   }
+}
+
+// The tightest screen for each of the page's layouts, and two common ones.
+pub const screens: List<(Int, Int)> = [(360, 640), (390, 700), (650, 900), (640, 360), (800, 640), (1280, 700)]
+
+pub fn expect_on_screen(tab: BrowserTab, selector: Str) {
+  screen = tab.bounding_box(css(".app"))
+  expect tab.bounding_boxes(css(selector)).filter(box => not encloses(screen, box)) == []
+}
+
+// Mostly wide letters, in words that wrap badly.
+pub fn draw_text(seed: Int, length: Int) -> Text {
+  letters = ["W", "W", "W", "W", "M", "i", "é", "—", "王", "👑", " "]
+  var rng = random.new(seed)
+  List.filled_by(length, _ => letters[rng.below(letters.size)]).join("")
+}
+
+pub fn expect_line_joins_picks(tab: BrowserTab) {
+  line = tab.bounding_box(css(".trial-line"))
+  front = tab.bounding_box(css(".front[aria-pressed=true] .disc"))
+  back = tab.bounding_box(css(".back[aria-pressed=true] .disc"))
+  expect line.overlaps(front) and line.overlaps(back)
+  expect (line.y - front.y - front.height / 2.0).abs() < 2.0
+  expect (line.y + line.height - back.y - back.height / 2.0).abs() < 2.0
 }

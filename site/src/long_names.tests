@@ -1,6 +1,13 @@
 // Every name shows whole. These need real layout, and so they run in Chromium.
+import json
 import test_tabs { BrowserTab, css }
-import ./helpers { expect_each_encloses, open_phone, press, rename_die, text_of }
+import ./helpers {
+  draw_text, expect_each_encloses, expect_line_joins_picks, expect_on_screen, open_phone, press,
+  rename_die, screens, text_of, try_pair,
+}
+import ./rules/dies { Telltale }
+import ./rules/names { read_name }
+import ./rules/sample { sample_collection }
 
 with test_tabs
 
@@ -18,18 +25,38 @@ fn expect_whole_names(tab: BrowserTab) {
 
 test "names that differ only at the end show whole on a phone, picked or not" {
   set_time_limit(120s)
-  names = each(
+  twins = each(
     ["Cracked crown, left pellet", "Cracked crown, left annulet"],
     ["WWWWWWWWWWWWWWWWWWWWWWWWWWWW", "WWWWWWWWWWWWWWWWWWWWWWWWWWWM"],
   )
   tab = open_phone(width: 360, height: 640)
-  rename_die(tab, "Front", "Cracked crown", names[0])
-  rename_die(tab, "Front", "Ring nose", names[1])
+  rename_die(tab, "Front", "Cracked crown", twins[0])
+  rename_die(tab, "Front", "Ring nose", twins[1])
   press(tab, ["Dismiss"])
   expect_whole_names(tab)
-  for name in names {
+  for name in twins {
     press(tab, ["Front: {name}"])
     expect text_of(tab, ".marker[aria-pressed=true], .slot bdi") == "{name} | {name}"
     expect_whole_names(tab)
+  }
+}
+
+test "any names that are accepted show whole, on any screen" (seed: u16) {
+  set_time_limit(300s)
+  var owned = sample_collection()
+  for id, die in sample_collection().dies {
+    typed = draw_text(seed + Int(id), if Int(id) % 3 == 0 { 1 + seed % 28 } else { 28 })
+    name = read_name(typed, owned, die.side) catch _ { continue }
+    owned.rename(id, Telltale { name })
+  }
+
+  tab = open_phone()
+  try_pair(tab, "Cracked crown", "Rim crack")
+  tab.store(:unsent, "collection", json.encode(owned))
+  for (width, height) in screens {
+    tab.resize(width, height)
+    expect_whole_names(tab)
+    expect_on_screen(tab, ".verdict h2, .dock button")
+    expect_line_joins_picks(tab)
   }
 }

@@ -1,6 +1,6 @@
 // These need real layout, and so they run in Chromium.
 import test_tabs { css, wait }
-import ./helpers { expect_thumb_sized, open_phone, press, sample_totals, totals, try_pair }
+import ./helpers { expect_line_joins_picks, expect_thumb_sized, open_phone, press, sample_totals, totals, try_pair }
 
 with test_tabs
 
@@ -22,12 +22,7 @@ test "the trial line really touches the two markers" {
   set_time_limit(120s)
   tab = open_phone(width: each(390, 1280))
   try_pair(tab, "Ring nose", "Low moon")
-  line = tab.bounding_box(css(".trial-line"))
-  front = tab.bounding_box(css(".front[aria-pressed=true] .disc"))
-  back = tab.bounding_box(css(".back[aria-pressed=true] .disc"))
-  expect line.overlaps(front) and line.overlaps(back)
-  expect (line.y - front.y - front.height / 2.0).abs() < 2.0
-  expect (line.y + line.height - back.y - back.height / 2.0).abs() < 2.0
+  expect_line_joins_picks(tab)
 }
 
 test "a double tap on a sheet's button doesn't fall through to Keep coin" {
