@@ -86,8 +86,8 @@ dialog .pair { flex: none; margin: 0 }
 @supports (anchor-name: --dock) {
   .toasts { --toasts-inset: auto 0.75rem calc(anchor(--dock top) + 0.5rem) auto }
 }
-.toast { align-items: center; border: 2px solid var(--ink); background: var(--highlight); font-size: 1.0625rem; font-weight: 600 }
-.toast button { min-width: 3rem; min-height: 3rem }
+.toast { align-items: center; border: 2px solid var(--ink); background: var(--highlight); font-size: 1.0625rem; font-weight: 600; overflow-wrap: anywhere }
+.toast button { flex: none; min-width: 3rem; min-height: 3rem }
 
 @media (orientation: landscape) and (min-width: 36rem) {
   .app { flex-direction: row }

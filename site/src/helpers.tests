@@ -114,6 +114,9 @@ pub fn expect_on_screen(tab: BrowserTab, selector: Str) {
   expect tab.bounding_boxes(css(selector)).filter(box => not encloses(screen, box)) == []
 }
 
+// A test's parameter would get 200 values, and each takes some seconds in Chromium.
+pub const seed_count = 5
+
 // Mostly wide letters, in words that wrap badly.
 pub fn draw_text(seed: Int, length: Int) -> Text {
   letters = ["W", "W", "W", "W", "M", "i", "é", "—", "王", "👑", " "]

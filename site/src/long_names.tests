@@ -1,9 +1,9 @@
 // Every name shows whole. These need real layout, and so they run in Chromium.
 import json
-import test_tabs { BrowserTab, css }
+import test_tabs { BrowserTab, css, wait }
 import ./helpers {
-  draw_text, expect_each_encloses, expect_line_joins_picks, expect_on_screen, open_phone, press,
-  rename_die, screens, text_of, try_pair,
+  begin_merge, draw_text, expect_each_encloses, expect_line_joins_picks, expect_on_screen,
+  open_phone, press, rename_die, screens, seed_count, text_of, try_pair,
 }
 import ./rules/dies { Telltale }
 import ./rules/names { read_name }
@@ -41,11 +41,12 @@ test "names that differ only at the end show whole on a phone, picked or not" {
   }
 }
 
-test "any names that are accepted show whole, on any screen" (seed: u16) {
+test "any names that are accepted show whole, on any screen" {
   set_time_limit(300s)
+  seed = each(0..seed_count)
   var owned = sample_collection()
   for id, die in sample_collection().dies {
-    typed = draw_text(seed + Int(id), if Int(id) % 3 == 0 { 1 + seed % 28 } else { 28 })
+    typed = draw_text(seed * 100 + Int(id), if Int(id) % 3 == 0 { 1 + seed * 5 } else { 28 })
     name = read_name(typed, owned, die.side) catch _ { continue }
     owned.rename(id, Telltale { name })
   }
@@ -59,4 +60,24 @@ test "any names that are accepted show whole, on any screen" (seed: u16) {
     expect_on_screen(tab, ".verdict h2, .dock button")
     expect_line_joins_picks(tab)
   }
+}
+
+test "a die stays in view when its new name stretches the diagram" {
+  set_time_limit(120s)
+  tab = open_phone(width: 360, height: 640)
+  rename_die(tab, "Front", "Collar cross", "W".repeat(28))
+  wait(1s)
+  expect_each_encloses(tab, ".tabletop", ".marker[aria-pressed=true]")
+}
+
+test "the widest name fits the sheets and the notices" {
+  set_time_limit(120s)
+  tab = open_phone(width: 360, height: 640)
+  rename_die(tab, "Front", "Ring nose", "W".repeat(28))
+  expect not tab.overflows_horizontally(css(".toast"))
+  expect_on_screen(tab, ".toast, .toast button")
+  begin_merge(tab, "Front", "Long curl", "W".repeat(28))
+  expect not tab.overflows_horizontally(css(".sheet-body, .choice"))
+  press(tab, ["Cancel", "Dismiss", "My coins"])
+  expect not tab.overflows_horizontally(css(".sheet-body, .coins"))
 }

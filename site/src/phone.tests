@@ -1,6 +1,8 @@
 // These need real layout, and so they run in Chromium.
 import test_tabs { css, wait }
-import ./helpers { expect_line_joins_picks, expect_thumb_sized, open_phone, press, sample_totals, totals, try_pair }
+import ./helpers {
+  expect_line_joins_picks, expect_thumb_sized, open_phone, press, sample_totals, totals, try_pair,
+}
 
 with test_tabs
 

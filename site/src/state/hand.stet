@@ -41,7 +41,7 @@ pub fn keep() {
   if cabinet.owned.coins.last() is some(coin) { follow(marker_id(:known(coin.back.die), :back)) }
 }
 
-// Chains may be rearranged, so this scrolls to a marker once it has glided to its place.
+// A change may move the markers, so this scrolls to one once it has glided to its place.
 pub action follow(id: HtmlName) {
   restart if running
 

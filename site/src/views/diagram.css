@@ -1,19 +1,23 @@
-/* Each part is given a --top or a --height in steps, and this sheet decides how long a step is. */
+/* Each part is given a --top or a --height in steps, and a step is one row of this grid. Every
+   marker starts in the first rows, which stretch evenly until the longest name fits. Parts are then
+   moved down by a percentage of the rows that they start in. */
 .diagram {
-  --step: 2rem;
+  --least-step: 2rem;
   --die-size: 5rem;
   --rail-width: 40%;
   --line-inset: calc(var(--rail-width) / 2 + var(--die-size) / 2 - 6px);
   --glide: 450ms ease-in-out;
   position: relative;
   isolation: isolate;
-  height: calc(var(--height) * var(--step));
+  display: grid;
+  grid-template: repeat(var(--height), minmax(var(--least-step), 1fr)) / 100%;
 }
 
 .band {
   position: absolute;
-  inset: calc(var(--top) * var(--step) + 0.75rem) 0 auto;
-  height: calc(var(--height) * var(--step) - 0.75rem);
+  grid-row: 1 / 2;
+  inset: calc(var(--top) * 100% + 0.75rem) 0 auto;
+  height: calc(var(--height) * 100% - 0.75rem);
   padding: 0.65rem 1.1rem;
   border: 2px solid var(--rule);
   border-radius: 1.5rem;
@@ -46,7 +50,8 @@
 
 .tag {
   position: absolute;
-  top: calc(var(--top) * var(--step) + var(--die-size) / 2);
+  grid-row: 1 / 2;
+  top: calc(var(--top) * 100% + var(--die-size) / 2);
   left: 50%;
   translate: -50% -50%;
   padding: 0.1rem 0.6rem;
@@ -63,9 +68,12 @@
 .trial-tag.raised { translate: -50% -160% }
 
 .marker {
-  position: absolute;
-  top: calc(var(--top) * var(--step));
+  position: relative;
+  grid-area: 1 / 1 / span var(--marker-steps);
+  align-self: start;
+  top: calc(var(--top) * 100% / var(--marker-steps));
   width: var(--rail-width);
+  margin-bottom: 0.5rem; /* Room for the next marker's ring and tick. */
   display: flex;
   flex-direction: column;
   align-items: center;
@@ -76,8 +84,8 @@
   scroll-margin: 1rem;
   transition: top var(--glide);
 }
-.marker.front { left: 0 }
-.marker.back { right: 0 }
+.marker.front { justify-self: left }
+.marker.back { justify-self: right }
 .disc { position: relative; border-radius: 50% }
 .marker[aria-pressed="true"] .disc { background: white; outline: 5px solid var(--trial) }
 .marker[aria-pressed="true"] .name { background: var(--trial); color: white }
@@ -93,10 +101,6 @@
   text-align: center;
   white-space: normal;
   overflow-wrap: anywhere;
-  overflow: hidden;
-  display: -webkit-box;
-  -webkit-box-orient: vertical;
-  -webkit-line-clamp: 2;
 }
 
 .first-coin { --die-size: 6rem; max-width: 20rem; padding-block: 2.5rem; font-size: 1.1875rem; font-weight: 600; text-align: center }
@@ -105,13 +109,14 @@
 
 /* With room to spare, the names go beside the markers. */
 @container (min-width: 38rem) {
-  .diagram { --step: 1.65rem; --die-size: 5.5rem; --rail-width: 37%; --line-inset: calc(var(--rail-width) - 6px) }
+  .diagram { --least-step: 1.65rem; --die-size: 5.5rem; --rail-width: 37%; --line-inset: calc(var(--rail-width) - 6px) }
   .rails { justify-content: center }
   .rails span { width: 38% }
   .marker { justify-content: flex-start; gap: 0.75rem }
   .marker.front { flex-direction: row-reverse; padding-left: 0.5rem }
   .marker.back { flex-direction: row; padding-right: 0.5rem }
-  .name { padding-block: 0.25rem; font-size: 1.1875rem; -webkit-line-clamp: 3 }
+  .disc { align-self: flex-start }
+  .name { padding-block: 0.25rem; font-size: 1.1875rem }
 }
 
 @media (prefers-reduced-motion: reduce) {

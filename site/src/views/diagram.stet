@@ -1,5 +1,6 @@
 // The diagram. The markers are buttons, which lie over one drawing of all the lines.
 import icons { Icon }
+import ../rules/ladders { marker_steps }
 import ../rules/layout { Band, Line, Marker, Span }
 import ../state/hand
 import ./die_art { DieArt }
@@ -11,6 +12,7 @@ pub view Diagram() {
     aria-label="Die links"
     data-headline={hand.finding?.headline.name}
     style.--height={hand.plan.height}
+    style.--marker-steps={marker_steps}
   >
     for at, band in hand.plan.bands key at { <ChainBand band={band}/> }
     <TrialLine/>

@@ -1,5 +1,6 @@
 // Describing a die: its name, and the mark that's drawn on it.
 import ../rules/dies { DieId, Flaw, Side, Spot, Telltale }
+import ../rules/layout { marker_id }
 import ../rules/names { read_name, suggest_name }
 import ../state/cabinet
 import ../state/hand
@@ -30,13 +31,18 @@ pub view FreshDie(side: Side, name: Str) {
 }
 
 pub view RenameDie(side: Side, id: DieId) {
+  fn rename(telltale: Telltale) {
+    cabinet.make(:rename(id, telltale))
+    hand.follow(marker_id(:known(id), side))
+  }
+
   <DieForm
     title="Rename this die"
     button="Save"
     side={side}
     start={sketch_of(cabinet.owned.telltale(:known(id)))}
     renamed={id}
-    on.save={cabinet.make(:rename(id, value))}
+    on.save={rename(value)}
   />
 }
 

@@ -25,17 +25,18 @@
   align-items: center;
   justify-content: flex-start;
   gap: 0.5rem;
-  height: 4.25rem;
-  padding: 0 0.5rem;
+  height: auto;
+  min-height: 4.25rem;
+  padding: 0.2rem 0.5rem;
   line-height: 1.1;
   text-align: start;
 }
 .slot.vacant { border-style: dashed }
-.slot strong { --lines: 2; font-size: 1rem; font-weight: 700 }
+.slot strong { display: block; font-size: 1rem; font-weight: 700; overflow-wrap: anywhere }
 .slot small { font-size: 0.9375rem; font-weight: 500; white-space: nowrap; color: var(--soft-ink) }
 .blank { flex: none; display: grid; place-items: center; width: var(--die-size); height: var(--die-size); border-radius: 50%; background: var(--paper) }
 
-.verdict p, .slot strong { display: -webkit-box; -webkit-box-orient: vertical; -webkit-line-clamp: var(--lines); overflow: hidden; overflow-wrap: anywhere }
+.verdict p { display: -webkit-box; -webkit-box-orient: vertical; -webkit-line-clamp: var(--lines); overflow: hidden; overflow-wrap: anywhere }
 
 @media (orientation: landscape) and (min-width: 36rem) {
   .dock { width: clamp(20.25rem, 36vw, 28rem); overflow-y: auto; border-top: none; border-left: 3px solid var(--ink) }
@@ -44,8 +45,9 @@
 
 @media (orientation: landscape) and (min-height: 40rem) {
   .dock { --die-size: clamp(3rem, 40vh - 13rem, 8rem); gap: 1rem; padding-bottom: 1.5rem }
+  .dock > :global(aside) { overflow-y: auto } /* The key gives way to a tall trial. */
   .pair { padding-inline: 1.5rem }
   .verdict { padding: 1rem 1.5rem }
-  .slot { flex-direction: column; justify-content: center; height: calc(var(--die-size) + 5.25rem); text-align: center }
+  .slot { flex-direction: column; justify-content: center; min-height: calc(var(--die-size) + 5.25rem); text-align: center }
   .slot strong { font-size: 1.125rem; line-height: 1.25 }
 }
