@@ -67,7 +67,7 @@ view VerdictBanner(finding: Finding) {
       :pairing => <Icon name={icons.sparkles}/>
       :bridge => <Icon name={icons.link}/>
     }
-    <div><h2>{finding.headline.label}</h2><p>{finding.detail}</p></div>
+    <div><h2>{finding.headline.label}</h2><p><span>{finding.detail}</span></p></div>
   </div>
 }
 

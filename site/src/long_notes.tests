@@ -1,0 +1,70 @@
+// Every note on a duplicate can be read. These need real layout, and so they run in Chromium.
+import json
+import test_tabs { BrowserTab, css }
+import ./helpers {
+  expect_each_encloses, expect_on_screen, expect_thumb_sized, open_phone, press, text_of, try_pair,
+  verdict,
+}
+import ./rules/collection { Collection }
+import ./rules/sample { sample_collection }
+
+with test_tabs
+
+const always_shown = ".verdict h2, .dock > .pair:last-child button"
+
+// The sample, with another Cracked crown + Broken arm for each note. They're numbered from 13.
+fn sample_with(notes: [Text]) -> Collection {
+  var owned = sample_collection()
+  first = copy owned.coins[0]
+  for note in notes {
+    kept = owned.keep(:known(first.front.die), :known(first.back.die))
+    owned.write_note(kept.number, note)
+  }
+
+  owned
+}
+
+fn expect_to_reach_last_note(tab: BrowserTab) {
+  tab.scroll_by(css(".sheet-body"), 0.0, 100000.0)
+  expect_each_encloses(tab, ".entries li", "bdi")
+  expect not tab.overflows_horizontally(css(".sheet-body"))
+  body = tab.bounding_box(css(".sheet-body"))
+  last = tab.bounding_box(css(".entries li:last-child"))
+  expect body.y < last.y + last.height <= body.y + body.height
+}
+
+test "a third note is never cut off, and all three are a tap away" {
+  set_time_limit(120s)
+  tab = open_phone(width: 360, height: 640)
+  try_pair(tab, "Cracked crown", "Broken arm")
+  press(tab, ["Keep coin", "My coins", "Edit coin 13"])
+  tab.type("Note", "Good fine, £85, York fair")
+  press(tab, ["Save", "Done"])
+  try_pair(tab, "Cracked crown", "Broken arm")
+  expect_each_encloses(tab, ".verdict p", "span")
+  expect verdict(tab) == "Duplicate | You own 3 of this pair."
+  press(tab, ["Show notes"])
+  expect text_of(tab, ".entries :is(strong, small)")
+    == "No. 1 | Grandad's, worn smooth | No. 8 | Clipped | No. 13 | Good fine, £85, York fair"
+}
+
+test "twelve long notes can be read without losing the trial" {
+  set_time_limit(120s)
+  note = "Good fine, but bent.".repeat(10)
+  var owned = sample_with(List.filled(10, note))
+  owned.write_note(1, note)
+  owned.write_note(8, note)
+  tab = open_phone(width: 360, height: 640)
+  tab.store(:unsent, "collection", json.encode(owned))
+  try_pair(tab, "Cracked crown", "Broken arm")
+  expect text_of(tab, always_shown) == "Duplicate | Dismiss | Keep coin"
+  expect_on_screen(tab, always_shown)
+  press(tab, ["Show notes"])
+  expect tab.texts(css(".entries small")) == List.filled(12, note)
+  expect_to_reach_last_note(tab)
+
+  if each(true, false) { tab.click("Done") } else { tab.press("escape") }
+  expect tab.count(css("dialog")) == 0 and verdict(tab) == "Duplicate | You own 12 of this pair."
+  expect text_of(tab, ".marker[aria-pressed=true]") == "Cracked crown | Broken arm"
+  expect tab.stored(:unsent, "collection") == json.encode(owned)
+}
