@@ -2,10 +2,11 @@
 import json
 import test_tabs { BrowserTab, css }
 import ./helpers {
-  expect_each_encloses, expect_on_screen, expect_thumb_sized, open_phone, press, text_of, try_pair,
-  verdict,
+  draw_text, expect_each_encloses, expect_on_screen, expect_thumb_sized, open_phone, press, screens,
+  seed_count, text_of, try_pair, verdict,
 }
 import ./rules/collection { Collection }
+import ./rules/dies { Telltale }
 import ./rules/sample { sample_collection }
 
 with test_tabs
@@ -67,4 +68,57 @@ test "twelve long notes can be read without losing the trial" {
   expect tab.count(css("dialog")) == 0 and verdict(tab) == "Duplicate | You own 12 of this pair."
   expect text_of(tab, ".marker[aria-pressed=true]") == "Cracked crown | Broken arm"
   expect tab.stored(:unsent, "collection") == json.encode(owned)
+}
+
+test "any notes show whole and oldest first, or else none does until a tap" {
+  set_time_limit(300s)
+  seed = each(0..seed_count)
+  notes =
+    List.filled_by(seed, at => "«{draw_text(seed + at, seed.pow(4)).words().list().join(" ")}»")
+  numbered: List<(Int, Text)> = [(1, "Grandad's, worn smooth"), (8, "Clipped")]
+  expected = numbered + List.filled_by(seed, at => (13 + at, notes[at]))
+
+  // The widest name leaves the verdict the least room.
+  var owned = sample_with(notes)
+  owned.rename(owned.coins[0].front.die, Telltale { name: "WWWWWWWWWWWWWWWWWWWWWWWWWWWW" })
+  tab = open_phone()
+  try_pair(tab, "Cracked crown", "Broken arm")
+  tab.store(:unsent, "collection", json.encode(owned))
+
+  opening = "Duplicate | You own {expected.size} of this pair"
+  for (width, height) in screens {
+    tab.resize(width, height)
+    expect_on_screen(tab, always_shown)
+    expect_each_encloses(tab, ".verdict p", "span")
+    expect_each_encloses(tab, ".verdict", "p")
+    if tab.is_visible("Show notes") {
+      expect verdict(tab) == "{opening}."
+      expect_thumb_sized(tab, ".verdict button")
+      press(tab, ["Show notes"])
+      expect text_of(tab, ".entries :is(strong, small)")
+        == expected.map(((number, note)) => "No. {number} | {note}").join(" | ")
+      expect_to_reach_last_note(tab)
+      press(tab, ["Done"])
+    } else {
+      expect verdict(tab)
+        == "{opening}: {expected.map(((number, note)) => "No. {number} ({note})").join(", ")}."
+    }
+  }
+}
+
+test "the other verdicts show whole too" {
+  set_time_limit(120s)
+  tab = open_phone()
+  for side in ["front", "back"] {
+    press(tab, ["Find or add a {side} die", "New die", "Try this die"])
+  }
+
+  for next in ["Front: Long curl", "Back: Little cross", "Back: Rim crack", "Dismiss"] {
+    for (width, height) in screens {
+      tab.resize(width, height)
+      expect_each_encloses(tab, ".verdict p", "span")
+    }
+
+    press(tab, [next])
+  }
 }
