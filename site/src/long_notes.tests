@@ -122,3 +122,29 @@ test "the other verdicts show whole too" {
     press(tab, [next])
   }
 }
+
+test "notes that fit need no tap, as the screen and the notes change" {
+  set_time_limit(120s)
+  tab = open_phone(width: 360, height: 640)
+  try_pair(tab, "Cracked crown", "Broken arm")
+  expect verdict(tab).ends_with("No. 8 (Clipped).") and not tab.is_visible("Show notes")
+  tab.store(:unsent, "collection", json.encode(sample_with(["Good fine, £85, York fair"])))
+  expect tab.is_visible("Show notes")
+  tab.resize(650, 900)
+  expect verdict(tab).ends_with("York fair).") and not tab.is_visible("Show notes")
+  tab.resize(640, 240)
+  expect tab.is_visible("Show notes")
+  expect_on_screen(tab, always_shown)
+}
+
+test "the notes close if another tab removes the pair's coins, and the trial goes on" {
+  set_time_limit(120s)
+  var owned = sample_with(["Good fine, £85, York fair"])
+  tab = open_phone(width: 360, height: 640)
+  tab.store(:unsent, "collection", json.encode(owned))
+  try_pair(tab, "Cracked crown", "Broken arm")
+  press(tab, ["Show notes"])
+  for number in [1, 8, 13] { owned.remove_coin(number) }
+  tab.store(:unsent, "collection", json.encode(owned))
+  expect tab.count(css("dialog")) == 0 and text_of(tab, ".verdict h2") == "New pairing"
+}

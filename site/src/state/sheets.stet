@@ -1,6 +1,7 @@
 // Which sheet is open over the diagram.
 import ../rules/dies { DieId, Side }
 import ./cabinet
+import ./hand
 
 pub type Sheet =
   | find_die(Side)
@@ -11,6 +12,7 @@ pub type Sheet =
   | merge(Side, DieId, DieId)
   | coins
   | coin(number: Int)
+  | duplicates
   | new_series
   | backup
 
@@ -22,6 +24,7 @@ live is_stale = match @requested {
     not cabinet.owned.has_standing(id, side)
   some(:merge(_, first, second)) => not cabinet.owned.can_merge(first, second)
   some(:coin(number)) => not cabinet.owned.coins.any(coin => coin.number == number)
+  some(:duplicates) => hand.finding?.headline != :duplicate
   else => false
 }
 

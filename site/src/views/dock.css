@@ -18,7 +18,8 @@
 .verdict { display: flex; align-items: center; gap: 0.85rem; padding: 0.6rem 1rem; background: var(--trial); color: white }
 .verdict :global(svg) { flex: none; width: 2.5rem; height: 2.5rem }
 .verdict h2 { margin: 0; font: 700 1.75rem/1.1 var(--font-heading) }
-.verdict p { --lines: 3; margin: 0; font-weight: 600; line-height: 1.25 }
+.verdict > div { flex: 1; font-weight: 600; line-height: 1.25 }
+.verdict p { margin: 0 }
 
 .slot {
   display: flex;
@@ -36,11 +37,12 @@
 .slot small { font-size: 0.9375rem; font-weight: 500; white-space: nowrap; color: var(--soft-ink) }
 .blank { flex: none; display: grid; place-items: center; width: var(--die-size); height: var(--die-size); border-radius: 50%; background: var(--paper) }
 
-.verdict p { display: -webkit-box; -webkit-box-orient: vertical; -webkit-line-clamp: var(--lines); overflow: hidden; overflow-wrap: anywhere }
-
 @media (orientation: landscape) and (min-width: 36rem) {
   .dock { width: clamp(20.25rem, 36vw, 28rem); overflow-y: auto; border-top: none; border-left: 3px solid var(--ink) }
-  .reading { margin-top: auto }
+
+  /* On a low screen, the picked dies scroll between the verdict and the buttons. */
+  .reading { position: sticky; top: 0; z-index: 1; margin-top: auto; background: white }
+  .pair:last-child { position: sticky; bottom: 0; background: white; box-shadow: 0 0.75rem white }
 }
 
 @media (orientation: landscape) and (min-height: 40rem) {

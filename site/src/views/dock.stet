@@ -6,6 +6,7 @@ import ../state/cabinet
 import ../state/hand
 import ../state/sheets
 import ./die_art { DieArt }
+import ./duplicates { DuplicateNotes }
 import ./legend { Legend }
 import ./more_menu { MoreMenu }
 
@@ -67,7 +68,14 @@ view VerdictBanner(finding: Finding) {
       :pairing => <Icon name={icons.sparkles}/>
       :bridge => <Icon name={icons.link}/>
     }
-    <div><h2>{finding.headline.label}</h2><p><span>{finding.detail}</span></p></div>
+    <div>
+      <h2>{finding.headline.label}</h2>
+      if finding.headline == :duplicate {
+        <DuplicateNotes finding={finding}/>
+      } else {
+        <p><span>{finding.detail}</span></p>
+      }
+    </div>
   </div>
 }
 

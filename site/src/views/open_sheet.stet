@@ -5,6 +5,7 @@ import ./coin_list { CoinList, CoinSheet }
 import ./die_finder { FindDie }
 import ./die_form { FreshDie, RenameDie }
 import ./die_sheet { DieSheet }
+import ./duplicates { DuplicatesSheet }
 import ./merging { ConfirmMerge, FindTwin }
 import ./series { Backup, NewSeries }
 
@@ -21,6 +22,7 @@ pub view OpenSheet() {
       :merge(side, first, second) => <ConfirmMerge side={side} first={first} second={second}/>
       :coins => <CoinList/>
       :coin(number) => <CoinSheet number={number}/>
+      :duplicates => <DuplicatesSheet/>
       :new_series => <NewSeries/>
       :backup => <Backup/>
     }
