@@ -1,6 +1,9 @@
 // The name that a die gets when its field is left blank.
+import json
 import test_tabs { BrowserTab, open_tab }
 import ./helpers { add_die, begin_merge, open_die, press, rename_die, text_of, totals }
+import ./rules/dies { DieId, Flaw, Name, Spot, Telltale }
+import ./rules/sample { sample_collection }
 
 with test_tabs
 
@@ -56,4 +59,47 @@ test "a die that's being renamed is offered its own name" {
   expect offer(tab) == "Ring at top"
   press(tab, ["Crack", "Save"])
   expect text_of(tab, "dialog, .slot bdi") == "Crack at top 2"
+}
+
+type Number = Int where 1 <= it <= 4
+
+// One of the sample's dies, apart from the first two, which has taken a name that could be offered.
+type RivalId = Int where 3 <= it <= 14
+data Rival { id: RivalId, number: Number, is_in_capitals: Bool, is_merged: Bool }
+
+test "a blank name is never refused, and gets the lowest free number" (
+  rivals: List<Rival>,
+  flaw: Flaw,
+  spot: Spot,
+  is_renaming: Bool,
+) {
+  set_time_limit(300s)
+  usual = "{flaw.label} at {spot.label.lower_ascii()}"
+  choices = [usual, "{usual} 2", "{usual} 3", "{usual} 4", "{usual} 5"]
+  var owned = sample_collection()
+  for rival in rivals {
+    choice = choices[rival.number - 1]
+    name = Name.of(if rival.is_in_capitals { choice.upper_ascii() } else { choice })
+    owned.rename(DieId(rival.id), Telltale { name: name else panic("that name is short") })
+    if rival.is_merged and owned.can_merge(DieId(rival.id), DieId(1)) {
+      owned.merge(DieId(rival.id), DieId(1))
+    }
+  }
+
+  fronts = owned.dies.values().filter(die => die.side == :front)
+  free = choices.filter(it => not fronts.any(die => die.telltale.name.equals_no_case_ascii(it)))
+
+  tab = open_tab("/")
+  tab.store(:unsent, "collection", json.encode(owned))
+  if is_renaming {
+    press(tab, ["Front: Cracked crown", "Edit Cracked crown", "Rename"])
+    tab.type("Name", "")
+  } else {
+    press(tab, ["Find or add a front die", "New die"])
+  }
+
+  press(tab, [flaw.label, spot.label])
+  expect offer(tab) == free[0]
+  press(tab, [if is_renaming { "Save" } else { "Try this die" }])
+  expect text_of(tab, "dialog, .slot bdi") == free[0]
 }
