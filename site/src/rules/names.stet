@@ -1,19 +1,55 @@
 // Naming a die, and finding one by its name.
 import unicode
 import ./collection { Collection }
-import ./dies { DieId, Flaw, Name, Side, Spot, max_name_length }
+import ./dies { Die, DieId, Flaw, Name, Side, Spot, max_name_length }
 
 pub data BadName { reason: Text }
 
-// A name for someone who has no hand free to type one.
-pub fn suggest_name(flaw: Flaw, spot: Spot) -> Text { "{flaw.label} at {spot.label.lower_ascii()}" }
+// The dies whose names are taken. Merged dies keep theirs, since they may come back. `renamed` may
+// keep its own.
+fn rivals(owned: Collection, side: Side, renamed: DieId?) -> List<Die> {
+  claim every id, die in owned.dies { die.side != side or renamed == id or result.has(die) }
 
-// Merged dies keep their names, since they may come back. `renamed` may keep its own.
+  var found = List<Die>()
+  for id, die in owned.dies {
+    if die.side == side and renamed != id { found.push(die) }
+  }
+
+  found
+}
+
+// A name for someone who has no hand free to type one.
+pub fn suggest_name(
+  flaw: Flaw,
+  spot: Spot,
+  owned: Collection,
+  side: Side,
+  renamed: DieId? = none,
+) -> Text {
+  claim every id, die in owned.dies {
+    die.side != side
+      or renamed == id
+      or unicode.name_key(die.telltale.name) != unicode.name_key(result)
+  }
+
+  taken = Set.of(rivals(owned, side, renamed).map(die => unicode.name_key(die.telltale.name)))
+  usual = "{flaw.label} at {spot.label.lower_ascii()}"
+  var name = copy usual, number = 1
+  while taken.has(unicode.name_key(name)) {
+    number += 1
+
+    // From 1000 on, the longest words leave no room for the number, so they give way.
+    ending = " {number}"
+    name = usual.first_bytes(max_name_length - ending.size) + ending
+  }
+
+  name
+}
+
 pub fn read_name(typed: Str, owned: Collection, side: Side, renamed: DieId? = none) -> Name {
   name = Name.of(unicode.trim(typed).words().list().join(" "))
     else fail BadName { reason: "Use 1 to {max_name_length} letters, so that it fits the diagram." }
-  for id, die in owned.dies {
-    if die.side != side or renamed == id { continue }
+  for die in rivals(owned, side, renamed) {
     if unicode.name_key(die.telltale.name) == unicode.name_key(name) {
       kind = if die.merged_into is none { side.name } else { "merged" }
       fail BadName { reason: "You already have a {kind} die called {die.telltale.name}." }

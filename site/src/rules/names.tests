@@ -1,3 +1,4 @@
+import ./dies { Telltale }
 import ./sample { sample_collection }
 
 test "a name is tidied, and only has to differ from those on its own side" {
@@ -17,4 +18,15 @@ test "a merged die's name finds the die that it went into, and stays taken" {
   owned.merge(cracked, curl)
   expect search(owned, :front, "chipped") == [curl]
   expect read_name("Chipped crown", owned, :front) fails BadName { .. }
+}
+
+test "the thousandth die with the longest telltale still gets a name that fits" {
+  var owned = sample_collection()
+  for number in 1..=999 {
+    name = Name.of("Crescent at bottom right{if number == 1 { "" } else { " {number}" }}")
+    _ = owned.keep(:known(DieId(1)), :fresh(Telltale { name: name else panic("it just fits") }))
+  }
+
+  offered = suggest_name(:crescent, :bottom_right, owned, :back)
+  expect read_name(offered, owned, :back) == "Crescent at bottom righ 1000"
 }

@@ -56,7 +56,7 @@ view DieForm(
 ) {
   var sketch = start
   var problem: Text? = none
-  live suggestion = suggest_name(@sketch.flaw, @sketch.spot)
+  live suggestion = suggest_name(@sketch.flaw, @sketch.spot, cabinet.owned, side, renamed: renamed)
 
   fn save() {
     typed = if @sketch.name.is_blank() { @suggestion } else { @sketch.name }
