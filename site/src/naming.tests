@@ -61,6 +61,21 @@ test "a die that's being renamed is offered its own name" {
   expect text_of(tab, "dialog, .slot bdi") == "Crack at top 2"
 }
 
+test "a sketch leaves the trial if another tab keeps a die of that name first" {
+  (first, second) = (open_tab("/"), open_tab("/"))
+  for tab in [first, second] {
+    press(tab, ["Front: Ring nose"])
+    add_die(tab, "back", "")
+  }
+
+  press(first, ["Keep coin"])
+  expect second.count("Back: Crack at top") == 1 and second.is_visible("Now tap its back die.")
+  add_die(second, "back", "")
+  press(second, ["Keep coin"])
+  expect first.is_visible("Back: Crack at top 2")
+    and totals(first) == "14 coins · 16 dies · 3 chains"
+}
+
 type Number = Int where 1 <= it <= 4
 
 // One of the sample's dies, apart from the first two, which has taken a name that could be offered.
