@@ -101,13 +101,13 @@ pub fn expect_each_encloses(tab: BrowserTab, holder: Str, part: Str) {
   holders = tab.bounding_boxes(css(holder))
   parts = tab.bounding_boxes(css("{holder} {part}"))
   expect holders.size == parts.size
-  for at, box in holders {
-    expect encloses(box, parts[at])
-  }
+  for at, box in holders { expect encloses(box, parts[at]) }
 }
 
 // The tightest screen for each of the page's layouts, and two common ones.
-pub const screens: List<(Int, Int)> = [(360, 640), (390, 700), (650, 900), (640, 360), (800, 640), (1280, 700)]
+pub const screens: List<(Int, Int)> = [
+  (360, 640), (390, 700), (650, 900), (640, 360), (800, 640), (1280, 700),
+]
 
 pub fn expect_on_screen(tab: BrowserTab, selector: Str) {
   screen = tab.bounding_box(css(".app"))

@@ -33,7 +33,8 @@ pub fn examine(owned: Collection, arranged: [Ladder], front: Pick, back: Pick) -
   claim (result.headline == :duplicate) == not result.duplicates.is_empty()
 
   verdict = judge(owned.coins, front, back)
-  duplicates = owned.coins.filter(it => front == :known(it.front.die) and back == :known(it.back.die))
+  duplicates =
+    owned.coins.filter(it => front == :known(it.front.die) and back == :known(it.back.die))
   touched = arranged.filter(it => it.letter is not none and (it.has(front) or it.has(back)))
   titles = touched.map(ladder => ladder.title()).join(" and ")
   die_count = touched.sum(ladder => ladder.seats.size)

@@ -36,7 +36,9 @@ pub view DuplicatesSheet() {
   <SheetBody title="You own {finding.duplicates.size} of this pair">
     <ul class="entries">
       for coin in finding.duplicates {
-        <li><span><strong>"No. {coin.number}"</strong><small><bdi>{coin.note}</bdi></small></span></li>
+        <li>
+          <span><strong>"No. {coin.number}"</strong><small><bdi>{coin.note}</bdi></small></span>
+        </li>
       }
     </ul>
   </SheetBody>
