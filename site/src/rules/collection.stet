@@ -1,5 +1,6 @@
 // The collection, and every way in which it can change.
 import json { Json }
+import unicode
 import ./coins { Coin, Face, is_same_coin }
 import ./dies { Die, DieId, Pick, Side, Telltale }
 
@@ -70,6 +71,15 @@ pub fn Collection.keep(edit self, front: Pick, back: Pick) -> Coin {
   }
 
   claim every id, die in old @dies { @dies.get(id) == die }
+
+  // A die that's added never has the name of another on its side.
+  claim every id, added in @dies {
+    (old @dies).has(id)
+      or (every _, die in old @dies {
+        die.side != added.side
+          or unicode.name_key(die.telltale.name) != unicode.name_key(added.telltale.name)
+      })
+  }
 
   if not (@accepts(front, :front) and @accepts(back, :back)) { fail Refusal.no_such_die }
   front_die = @admit(front, :front)
