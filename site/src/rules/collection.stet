@@ -44,10 +44,14 @@ pub fn Collection.new(series: Str) -> Collection {
 
 pub fn Collection.has_standing(self, id: DieId, side: Side) -> Bool { stands(@dies, id, side) }
 
+// A fresh die's name was free when it was sketched, but another tab may have taken it since.
 pub fn Collection.accepts(self, pick: Pick, side: Side) -> Bool {
   match pick {
     :known(id) => @has_standing(id, side)
-    :fresh(_) => true
+    :fresh(telltale) => {
+      wanted = unicode.name_key(telltale.name)
+      not @dies.any((_, die) => die.side == side and unicode.name_key(die.telltale.name) == wanted)
+    }
   }
 }
 

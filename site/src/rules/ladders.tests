@@ -1,4 +1,4 @@
-import ./dies { Telltale }
+import ./dies { Name, Telltale }
 import ./sample { sample_collection }
 
 type Label = Int where 1 <= it <= 7
@@ -6,8 +6,8 @@ type Label = Int where 1 <= it <= 7
 // Fronts and backs are labeled separately, so (1, 1) is a coin from two dies.
 fn collect(pairs: [(Label, Label)]) -> Collection {
   var made = Collection("Test"), fronts = Map<Int, Pick>(), backs = Map<Int, Pick>()
-  fresh = Pick.fresh(Telltale { name: "Die" })
-  for (front, back) in pairs {
+  for at, (front, back) in pairs {
+    fresh = Pick.fresh(Telltale { name: Name.of("Die {at}") else panic("that name is short") })
     coin = made.keep(fronts.get(front) else fresh, backs.get(back) else fresh)
     fronts[front] = :known(coin.front.die)
     backs[back] = :known(coin.back.die)
