@@ -1,7 +1,8 @@
 // These need real layout, and so they run in Chromium.
 import test_tabs { css, wait }
 import ./helpers {
-  expect_line_joins_picks, expect_thumb_sized, open_phone, press, sample_totals, totals, try_pair,
+  expect_each_encloses, expect_line_joins_picks, expect_thumb_sized, open_phone, press, rename_die,
+  sample_totals, totals, try_pair,
 }
 
 with test_tabs
@@ -66,4 +67,24 @@ test "a long list of coins has pages that a thumb can turn" {
 
   press(tab, ["My coins"])
   expect_thumb_sized(tab, "dialog nav button")
+}
+
+test "the lists of dies have clear space between their rows" {
+  set_time_limit(120s)
+  tab = open_phone(width: 360, height: 640)
+  rename_die(tab, "Front", "Ring nose", "W".repeat(28))
+  press(tab, ["Dismiss"])
+  if each(true, false) {
+    press(tab, ["Find or add a front die"])
+  } else {
+    press(tab, ["Front: Long curl", "Edit Long curl", "Merge"])
+  }
+
+  expect not tab.overflows_horizontally(css("[role=listbox]"))
+  for part in [".die-art", "strong", "small"] { expect_each_encloses(tab, "[role=option]", part) }
+
+  rows = tab.bounding_boxes(css("[role=option]"))
+  for at in 1..rows.size {
+    expect rows[at - 1].y + rows[at - 1].height + 6.0 <= rows[at].y
+  }
 }
