@@ -65,8 +65,8 @@ dialog .pair { flex: none; margin: 0 }
 .sheet-body h2 { font: 700 1.6rem/1.15 var(--font-heading); outline: none }
 .sheet-body nav button { min-width: 3rem; min-height: 3rem }
 .sheet-body + .pair { padding: 0.75rem; border-top: 2px solid var(--rule) }
-.sheet-body [role="listbox"] { height: 50dvh; max-height: none; padding: 0; border: none; box-shadow: none; overflow-y: auto }
-.sheet-body [role="option"] { flex: none; height: auto; padding: 0.5rem; border: none }
+.sheet-body [role="listbox"] { grid-auto-rows: max-content; gap: 0.5rem; height: 50dvh; max-height: none; padding: 0; border: none; border-radius: 0; box-shadow: none; overflow-y: auto }
+.sheet-body [role="option"] { height: auto; padding: 0.5rem; border: 2px solid var(--rule) }
 
 .entries { padding: 0; list-style: none }
 .entries li { display: flex; align-items: center; justify-content: space-between; gap: 0.75rem; margin: 0; padding-block: 0.5rem; border-top: 1px solid var(--rule) }
