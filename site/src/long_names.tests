@@ -2,10 +2,10 @@
 import json
 import test_tabs { BrowserTab, css, wait }
 import ./helpers {
-  begin_merge, draw_text, expect_each_encloses, expect_line_joins_picks, expect_on_screen,
+  begin_merge, draw_text, encloses, expect_each_encloses, expect_line_joins_picks, expect_on_screen,
   open_phone, press, rename_die, screens, seed_count, text_of, try_pair,
 }
-import ./rules/dies { Telltale }
+import ./rules/dies { Name, Pick, Telltale }
 import ./rules/names { read_name }
 import ./rules/sample { sample_collection }
 
@@ -80,4 +80,28 @@ test "the widest name fits the sheets and the notices" {
   expect not tab.overflows_horizontally(css(".sheet-body, .choice"))
   press(tab, ["Cancel", "Dismiss", "My coins"])
   expect not tab.overflows_horizontally(css(".sheet-body, .coins"))
+}
+
+test "the parts still line up at the foot of a long diagram that's stretched" {
+  set_time_limit(300s)
+  var owned = sample_collection()
+  for number in 1..=300 {
+    name = Name.of("Moneyer Walter, barred {number}") else panic("that name is short")
+    fresh = Pick.fresh(Telltale { name })
+    _ = owned.keep(fresh, fresh)
+  }
+
+  tab = open_phone(width: 360, height: 640)
+  tab.store(:unsent, "collection", json.encode(owned))
+  try_pair(tab, "Moneyer Walter, barred 299", "Moneyer Walter, barred 300")
+  for (width, height) in screens {
+    tab.resize(width, height)
+    expect_line_joins_picks(tab)
+    (line, tag) = (tab.bounding_box(css(".trial-line")), tab.bounding_box(css(".trial-tag")))
+    expect (line.y + line.height / 2.0 - tag.y - tag.height / 2.0).abs() < 2.0
+    expect encloses(
+      tab.bounding_box(css(".band:last-of-type")),
+      tab.bounding_box(css(".back[aria-pressed=true]")),
+    )
+  }
 }
