@@ -89,3 +89,42 @@ test "a die that holds a merged one can't be removed, even with no coins" {
   collection.remove_coin(2)
   expect collection.remove_die(crown) fails Refusal.die_in_use
 }
+
+// This is how the first release saved Eye merged into Curl, and then Curl into Crown.
+const first_release_text = [
+  `{"series":"Test pennies","dies":[`,
+  `[1,{"side":"front","telltale":{"name":"Crown","flaw":"crack","spot":"top"}}],`,
+  `[2,{"side":"back","telltale":{"name":"Cross","flaw":"crack","spot":"top"}}],`,
+  `[3,{"side":"front","telltale":{"name":"Curl","flaw":"crack","spot":"top"},"merged_into":1}],`,
+  `[4,{"side":"front","telltale":{"name":"Eye","flaw":"crack","spot":"top"},"merged_into":3}]],`,
+  `"coins":[`,
+  `{"number":1,"front":{"die":1,"earlier":[]},"back":{"die":2,"earlier":[]},"note":""},`,
+  `{"number":2,"front":{"die":1,"earlier":[3]},"back":{"die":2,"earlier":[]},"note":""},`,
+  `{"number":3,"front":{"die":1,"earlier":[4,3]},"back":{"die":2,"earlier":[]},"note":"£85"}],`,
+  `"next_coin":4,"next_die":5}`,
+].join("")
+
+test "what the first release saved still opens, and its merges come apart" {
+  var collection = json.decode<Collection>(first_release_text)
+  expect pairs(collection) == [(crown, cross), (crown, cross), (crown, cross)]
+  expect collection.coins.map(coin => coin.caption()) == ["No. 1", "No. 2", "No. 3 (£85)"]
+  collection.unmerge(curl)
+  expect pairs(collection) == [(crown, cross), (curl, cross), (curl, cross)]
+}
+
+test "saved text that has a name twice still opens" {
+  collection = json.decode<Collection>(first_release_text.replace("Curl", "Crown"))
+  expect collection.name(curl) == "Crown" and collection.name(crown) == "Crown"
+}
+
+fn opens_with(sound: Str, damaged: Str) -> Bool {
+  json.try_decode<Collection>(first_release_text.replace(sound, damaged)) is not none
+}
+
+test "saved text is refused if a coin has no die, or a number could be given out twice" {
+  expect not opens_with(`"die":2`, `"die":9`)
+  expect not opens_with(`"die":1,"earlier":[3]`, `"die":3,"earlier":[]`)
+  expect not opens_with(`"number":2`, `"number":1`)
+  expect not opens_with(`"next_coin":4`, `"next_coin":3`)
+  expect not opens_with(`"next_die":5`, `"next_die":4`)
+}
