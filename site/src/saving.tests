@@ -63,6 +63,20 @@ test "the page says so when what's saved can't be read" {
   expect tab.is_visible("Your saved collection couldn't be read, so this is the sample.")
 }
 
+test "saved data with a die merged into itself isn't opened, and outlasts the next save" {
+  tab = open_tab("/")
+  begin_merge(tab, "Front", "Chipped crown", "Cracked crown")
+  press(tab, ["Merge dies"])
+  sound = tab.stored(:unsent, "collection") else panic("the merge was saved")
+  damaged = sound.replace(`"merged_into":1`, `"merged_into":9`)
+  tab.store(:unsent, "collection", damaged)
+  tab.reload()
+  expect tab.is_visible("Your saved collection couldn't be read, so this is the sample.")
+  try_pair(tab, "Ring nose", "Low moon")
+  press(tab, ["Keep coin"])
+  expect tab.stored(:unsent, "collection.unread") == damaged
+}
+
 test "a coin that couldn't be saved is warned of, and is saved with the next one" {
   tab = open_tab("/")
   tab.set_storage_full(true)

@@ -3,6 +3,7 @@ import json { Json }
 import unicode
 import ./coins { Coin, Face, is_same_coin }
 import ./dies { Die, DieId, Pick, Side, Telltale }
+import ./merges { fits, has_followed_merges, leads_to_standing, stands, still_lead_to_standing }
 
 pub type Refusal = no_such_die | no_such_coin | die_in_use | not_mergeable
 
@@ -18,25 +19,20 @@ pub type Collection {
   claim every coin in @coins {
     fits(@dies, coin.front, :front) and fits(@dies, coin.back, :back)
   }
+  // A merged die leads to a standing one of its side, from whose sheet its merge can be undone.
+  // allow(slow-guard): The inner loop is over one die's merges, which are few.
+  claim every id, die in @dies { leads_to_standing(@dies, id, die.side) }
+  // A coin's history is that of its dies.
+  // allow(slow-guard): The inner loop is over one coin's merges, which are few.
+  claim every coin in @coins {
+    has_followed_merges(@dies, coin.front) and has_followed_merges(@dies, coin.back)
+  }
   // No number or id is ever given out twice.
   claim every at in 1..@coins.size { @coins[at - 1].number < @coins[at].number }
   claim every coin in @coins { coin.number < @next_coin }
   claim every id, _ in @dies { Int(id) < @next_die }
 
 pub Collection is Json
-
-// A die stands while it's on the diagram in its own right, and not merged into another.
-fn stands(all_dies: Map<DieId, Die>, id: DieId, side: Side) -> Bool {
-  all_dies.get(id) is some(die) and die.side == side and die.merged_into is none
-}
-
-fn is_merged(all_dies: Map<DieId, Die>, id: DieId, side: Side) -> Bool {
-  all_dies.get(id) is some(die) and die.side == side and die.merged_into is not none
-}
-
-fn fits(all_dies: Map<DieId, Die>, face: Face, side: Side) -> Bool {
-  stands(all_dies, face.die, side) and face.earlier.all(id => is_merged(all_dies, id, side))
-}
 
 pub fn Collection.new(series: Str) -> Collection {
   Collection { series, dies: Map(), coins: [], next_coin: 1, next_die: 1 }
@@ -100,6 +96,7 @@ fn Collection.admit(edit self, pick: Pick, side: Side) -> DieId {
     :fresh(telltale) => {
       id = DieId(@next_die)
       @dies[id] = Die { side, telltale }
+      proof still_lead_to_standing(old @dies, @dies)
       @next_die += 1
       id
     }
@@ -112,6 +109,7 @@ pub fn Collection.rename(edit self, id: DieId, telltale: Telltale) {
 
   die = @dies.get(id) else fail Refusal.no_such_die
   @dies[id] = Die { ..die, telltale }
+  proof still_lead_to_standing(old @dies, @dies)
 }
 
 pub fn Collection.can_merge(self, gone: DieId, kept: DieId) -> Bool {
@@ -142,6 +140,7 @@ pub fn Collection.merge(edit self, gone: DieId, kept: DieId) {
 
   if not @can_merge(gone, kept) { fail Refusal.not_mergeable }
   @dies[gone] = Die { ..@dies[gone], merged_into: kept }
+  proof still_lead_to_standing(old @dies, @dies)
   @coins = @coins.map(coin => coin.merged(gone, kept))
 }
 
@@ -165,6 +164,7 @@ pub fn Collection.unmerge(edit self, restored: DieId) {
   die = copy (@dies.get(restored) else fail Refusal.no_such_die)
   if die.merged_into is none { fail Refusal.no_such_die }
   @dies[restored] = Die { ..die, merged_into: none }
+  proof still_lead_to_standing(old @dies, @dies)
   @coins = @coins.map(coin => coin.unmerged(restored))
 }
 
@@ -200,5 +200,7 @@ pub fn Collection.remove_die(edit self, id: DieId) -> ignorable Die {
   claim @coins == old @coins
 
   if @is_in_use(id) { fail Refusal.die_in_use }
-  @dies.swap_remove(id) else fail Refusal.no_such_die
+  removed = @dies.swap_remove(id) else fail Refusal.no_such_die
+  proof still_lead_to_standing(old @dies, @dies)
+  removed
 }

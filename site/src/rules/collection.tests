@@ -128,3 +128,35 @@ test "saved text is refused if a coin has no die, or a number could be given out
   expect not opens_with(`"next_coin":4`, `"next_coin":3`)
   expect not opens_with(`"next_die":5`, `"next_die":4`)
 }
+
+test "saved text is refused if a coin's merges aren't those of its dies" {
+  history = each("[4]", "[3,4]", "[4,4,3]", "[4,3,3]")
+  expect not opens_with(`"earlier":[4,3]`, "\"earlier\":{history}")
+}
+
+test "saved text is refused if a die's merge isn't that of its coins" {
+  expect not opens_with(`"merged_into":3`, `"merged_into":1`)
+}
+
+// Fronts 1, 2 and so on are merged into these dies. Die 8 is a back, and there are no coins.
+fn opens_with_merges(targets: [Str]) -> Bool {
+  var saved_dies = `[8,{"side":"back","telltale":{"name":"Cross"}}]`
+  for at, target in targets {
+    saved_dies += `,[ID,{"side":"front","telltale":{"name":"Die ID"},"merged_into":TARGET}]`
+      .replace("ID", "{at + 1}")
+      .replace("TARGET", target)
+  }
+
+  text = `{"series":"Test","dies":[DIES],"coins":[],"next_coin":1,"next_die":10}`
+  json.try_decode<Collection>(text.replace("DIES", saved_dies)) is not none
+}
+
+test "saved text opens only if each merged die leads to a standing one of its side" {
+  expect opens_with_merges(["2", "3", "4", "5", "6", "7", "null"])
+  expect opens_with_merges(["null", "1", "1", "3"])
+  expect not opens_with_merges(["2", "1"])
+  expect not opens_with_merges(["1"])
+  expect not opens_with_merges(["null", "3", "4", "5", "3"])
+  expect not opens_with_merges(["8"])
+  expect not opens_with_merges(["2", "9"])
+}
