@@ -51,3 +51,12 @@ pub spec fn is_same_coin(a: Coin, b: Coin) -> Bool {
     and a.front.original() == b.front.original()
     and a.back.original() == b.back.original()
 }
+
+// A face that had been on `restored` is back there, with the history that it had when it left. Any
+// other is as it was.
+pub spec fn has_returned(before: Face, after: Face, restored: DieId) -> Bool {
+  if not before.earlier.has(restored) { return after == before }
+  after.die == restored
+    and before.earlier.get(after.earlier.size) == restored
+    and after.earlier == before.earlier[..after.earlier.size]
+}

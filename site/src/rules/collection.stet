@@ -1,7 +1,7 @@
 // The collection, and every way in which it can change.
 import json { Json }
 import unicode
-import ./coins { Coin, Face, is_same_coin }
+import ./coins { Coin, Face, has_returned, is_same_coin }
 import ./dies { Die, DieId, Pick, Side, Telltale }
 import ./merges { fits, has_followed_merges, leads_to_standing, stands, still_lead_to_standing }
 
@@ -159,6 +159,14 @@ pub fn Collection.unmerge(edit self, restored: DieId) {
     }
   }
 
+  // So does each that an earlier merge had brought to it, and the coin's other side stays put.
+  claim if succeeds {
+    every at, coin in old @coins {
+      has_returned(coin.front, @coins[at].front, restored)
+        and has_returned(coin.back, @coins[at].back, restored)
+    }
+  }
+
   claim every at, coin in old @coins { coin.was_from(restored) or @coins[at] == coin }
 
   die = copy (@dies.get(restored) else fail Refusal.no_such_die)
@@ -177,6 +185,14 @@ pub fn unmerge_undoes_merge(before: Collection, gone: DieId, kept: DieId) -> Boo
   after.merge(gone, kept)
   after.unmerge(gone)
   after == before
+}
+
+// However merges have been made and undone, no coin is left away from an original die that stands.
+pub proof fn no_coin_is_stranded(owned: Collection) {
+  claim every coin in owned.coins {
+    owned.has_standing(coin.front.original(), :front) == (coin.front.die == coin.front.original())
+      and owned.has_standing(coin.back.original(), :back) == (coin.back.die == coin.back.original())
+  }
 }
 
 pub fn Collection.write_note(edit self, number: Int, note: Str) {
