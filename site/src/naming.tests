@@ -2,7 +2,8 @@
 import json
 import test_tabs { BrowserTab, open_tab }
 import ./helpers { add_die, begin_merge, open_die, press, rename_die, text_of, totals }
-import ./rules/dies { DieId, Flaw, Name, Spot, Telltale }
+import ./rules/collection { Collection }
+import ./rules/dies { DieId, Flaw, Spot, Telltale }
 import ./rules/sample { sample_collection }
 
 with test_tabs
@@ -76,11 +77,31 @@ test "a sketch leaves the trial if another tab keeps a die of that name first" {
     and totals(first) == "14 coins · 16 dies · 3 chains"
 }
 
+test "a tab that slept through another's rename can't give a second die that name" {
+  tab = open_tab("/")
+  open_die(tab, "Front", "Ring nose")
+  press(tab, ["Rename"])
+  tab.type("Name", "squint")
+  var elsewhere = sample_collection()
+  elsewhere.rename(DieId(1), Telltale { name: "Squint" })
+  tab.store(:unsent, "collection", json.encode(elsewhere), is_heard: false)
+  press(tab, ["Save"])
+  expect tab.is_visible("Front: Squint") and tab.is_visible("Front: Ring nose")
+  expect tab.is_visible("That can't be done, since the collection has changed.")
+  expect tab.stored(:unsent, "collection") == json.encode(elsewhere)
+}
+
 type Number = Int where 1 <= it <= 4
 
 // One of the sample's dies, apart from the first two, which has taken a name that could be offered.
 type RivalId = Int where 3 <= it <= 14
 data Rival { id: RivalId, number: Number, is_in_capitals: Bool, is_merged: Bool }
+
+// A backup may have a name twice, which `rename` would refuse.
+fn rename_in_backup(edit owned: Collection, id: DieId, name: Str) {
+  owned.rename(id, Telltale { name: "Unnamed" })
+  owned = json.decode<Collection>(json.encode(owned).replace("Unnamed", name))
+}
 
 test "a blank name is never refused, and gets the lowest free number" (
   rivals: List<Rival>,
@@ -94,8 +115,8 @@ test "a blank name is never refused, and gets the lowest free number" (
   var owned = sample_collection()
   for rival in rivals {
     choice = choices[rival.number - 1]
-    name = Name.of(if rival.is_in_capitals { choice.upper_ascii() } else { choice })
-    owned.rename(DieId(rival.id), Telltale { name: name else panic("that name is short") })
+    name = if rival.is_in_capitals { choice.upper_ascii() } else { choice }
+    rename_in_backup(edit owned, DieId(rival.id), name)
     if rival.is_merged and owned.can_merge(DieId(rival.id), DieId(1)) {
       owned.merge(DieId(rival.id), DieId(1))
     }

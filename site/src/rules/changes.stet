@@ -1,7 +1,7 @@
 // Everything that the page can do to the collection.
 import ./coins { Coin, is_same_coin }
 import ./collection { Collection }
-import ./dies { DieId, Pick, Telltale }
+import ./dies { DieId, Pick, Telltale, adds_no_namesakes }
 import ./verdicts { judge }
 
 pub type Change =
@@ -30,6 +30,9 @@ pub fn apply(edit owned: Collection, change: Change) -> Text {
       is_same_coin(Coin { ..owned.coins[at], note: coin.note }, coin)
     }
   }
+
+  // Only a backup can bring in two dies of one side with the same name.
+  claim change is :replace(_) or adds_no_namesakes(old owned.dies, owned.dies)
 
   match change {
     :keep(front, back) => {

@@ -2,10 +2,10 @@
 import json { Json }
 import unicode
 import ./coins { Coin, Face, has_returned, is_same_coin }
-import ./dies { Die, DieId, Pick, Side, Telltale }
+import ./dies { Die, DieId, Pick, Side, Telltale, adds_no_namesakes }
 import ./merges { fits, has_followed_merges, leads_to_standing, stands, still_lead_to_standing }
 
-pub type Refusal = no_such_die | no_such_coin | die_in_use | not_mergeable
+pub type Refusal = no_such_die | no_such_coin | die_in_use | not_mergeable | name_taken
 
 pub type Collection {
   pub readonly series: Text,
@@ -31,6 +31,8 @@ pub type Collection {
   claim every at in 1..@coins.size { @coins[at - 1].number < @coins[at].number }
   claim every coin in @coins { coin.number < @next_coin }
   claim every id, _ in @dies { Int(id) < @next_die }
+  // No change gives two dies of one side the same name.
+  claim every pub method { adds_no_namesakes(old @dies, @dies) }
 
 pub Collection is Json
 
@@ -44,11 +46,15 @@ pub fn Collection.has_standing(self, id: DieId, side: Side) -> Bool { stands(@di
 pub fn Collection.accepts(self, pick: Pick, side: Side) -> Bool {
   match pick {
     :known(id) => @has_standing(id, side)
-    :fresh(telltale) => {
-      wanted = unicode.name_key(telltale.name)
-      not @dies.any((_, die) => die.side == side and unicode.name_key(die.telltale.name) == wanted)
-    }
+    :fresh(telltale) => @is_free(telltale.name, side)
   }
+}
+
+fn Collection.is_free(self, name: Str, side: Side, renamed: DieId? = none) -> Bool {
+  wanted = unicode.name_key(name)
+  @dies.all(
+    (id, die) => die.side != side or renamed == id or unicode.name_key(die.telltale.name) != wanted
+  )
 }
 
 pub fn Collection.telltale(self, pick: Pick) -> Telltale {
@@ -108,6 +114,7 @@ pub fn Collection.rename(edit self, id: DieId, telltale: Telltale) {
   claim if succeeds { @dies.get(id)?.telltale == telltale }
 
   die = @dies.get(id) else fail Refusal.no_such_die
+  if not @is_free(telltale.name, die.side, renamed: id) { fail Refusal.name_taken }
   @dies[id] = Die { ..die, telltale }
   proof still_lead_to_standing(old @dies, @dies)
 }

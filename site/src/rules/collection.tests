@@ -30,6 +30,14 @@ test "a coin with two fronts or two backs is refused, and leaves no die behind" 
   expect collection == two_coins()
 }
 
+test "a die can't be renamed after another of its side, even a merged one" {
+  var collection = two_coins()
+  if each(true, false) { collection.merge(curl, crown) }
+  expect collection.rename(crown, Telltale { name: "CURL" }) fails Refusal.name_taken
+  expect collection.rename(crown, Telltale { name: "CROWN" }) succeeds
+  expect collection.rename(crown, Telltale { name: "Cross" }) succeeds
+}
+
 test "a die can be removed only once its coins have gone" {
   var collection = two_coins()
   expect collection.remove_die(curl) fails Refusal.die_in_use

@@ -1,5 +1,6 @@
 // A die is one of the two stamps that a penny was struck between.
 import json { Json }
+import unicode
 
 pub const max_name_length = 28
 
@@ -44,6 +45,26 @@ pub data Telltale { name: Name, flaw: Flaw = :crack, spot: Spot = :top }
 // A die that's merged into another is kept, so that the merge can be undone at any time.
 pub data Die { side: Side, telltale: Telltale, merged_into: DieId? = none }
 pub Die is Json
+
+pub spec fn Die.is_called(self, name: Str, side: Side) -> Bool {
+  @side == side and unicode.name_key(@telltale.name) == unicode.name_key(name)
+}
+
+// Two dies of a side share a name afterward only if they did before, as those of a backup may.
+pub spec fn adds_no_namesakes(before: Map<DieId, Die>, after: Map<DieId, Die>) -> Bool {
+  every a, _ in after {
+    every b, _ in after {
+      not are_namesakes(after, a, b) or are_namesakes(before, a, b)
+    }
+  }
+}
+
+spec fn are_namesakes(all_dies: Map<DieId, Die>, a: DieId, b: DieId) -> Bool {
+  a != b
+    and all_dies.get(a) is some(first)
+    and all_dies.get(b) is some(second)
+    and first.is_called(second.telltale.name, second.side)
+}
 
 // One die of a coin in the hand. A fresh one isn't in the collection until the coin is kept.
 pub type Pick = known(DieId) | fresh(Telltale)

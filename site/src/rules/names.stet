@@ -47,6 +47,10 @@ pub fn suggest_name(
 }
 
 pub fn read_name(typed: Str, owned: Collection, side: Side, renamed: DieId? = none) -> Name {
+  claim if succeeds {
+    every id, die in owned.dies { renamed == id or not die.is_called(result, side) }
+  }
+
   name = Name.of(unicode.trim(typed).words().list().join(" "))
     else fail BadName { reason: "Use 1 to {max_name_length} letters, so that it fits the diagram." }
   for die in rivals(owned, side, renamed) {
