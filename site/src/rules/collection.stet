@@ -4,6 +4,7 @@ import unicode
 import ./coins { Coin, Face, has_returned, is_same_coin }
 import ./dies { Die, DieId, Pick, Side, Telltale, adds_no_namesakes }
 import ./merges { fits, has_followed_merges, leads_to_standing, stands, still_lead_to_standing }
+import ./outcomes
 
 pub type Refusal = no_such_die | no_such_coin | die_in_use | not_mergeable | name_taken
 
@@ -33,6 +34,10 @@ pub type Collection {
   claim every id, _ in @dies { Int(id) < @next_die }
   // No change gives two dies of one side the same name.
   claim every pub method { adds_no_namesakes(old @dies, @dies) }
+  // Nor does one rename the series, or free the number of a coin or a die that has been removed.
+  claim every pub method {
+    @series == old @series and @next_coin >= old @next_coin and @next_die >= old @next_die
+  }
 
 pub Collection is Json
 
@@ -110,6 +115,9 @@ fn Collection.admit(edit self, pick: Pick, side: Side) -> DieId {
 }
 
 pub fn Collection.rename(edit self, id: DieId, telltale: Telltale) {
+  claim succeeds == outcomes.may_rename(old self, id, telltale)
+  claim if fails { identical(self, old self) }
+  claim if succeeds { outcomes.renames(old self, self, id, telltale) }
   claim @coins == old @coins
   claim if succeeds { @dies.get(id)?.telltale == telltale }
 
@@ -203,11 +211,18 @@ pub proof fn no_coin_is_stranded(owned: Collection) {
 }
 
 pub fn Collection.write_note(edit self, number: Int, note: Str) {
+  claim succeeds == outcomes.has_coin(old self, number)
+  claim if fails { identical(self, old self) }
+  claim if succeeds { outcomes.writes_note(old self, self, number, note) }
+
   at = @coins.find_where(coin => coin.number == number) else fail Refusal.no_such_coin
   @coins[at].note = note
 }
 
 pub fn Collection.remove_coin(edit self, number: Int) {
+  claim succeeds == outcomes.has_coin(old self, number)
+  claim if fails { identical(self, old self) }
+  claim if succeeds { outcomes.removes_coin(old self, self, number) }
   claim every coin in old @coins { @coins.has(coin) == (coin.number != number) }
 
   at = @coins.find_where(coin => coin.number == number) else fail Refusal.no_such_coin
@@ -220,6 +235,12 @@ pub fn Collection.is_in_use(self, id: DieId) -> Bool {
 }
 
 pub fn Collection.remove_die(edit self, id: DieId) -> ignorable Die {
+  claim succeeds == outcomes.may_remove_die(old self, id)
+  claim if fails { identical(self, old self) }
+  claim if succeeds {
+    outcomes.removes_die(old self, self, id) and (old @dies).get(id) == result
+  }
+
   claim @coins == old @coins
 
   if @is_in_use(id) { fail Refusal.die_in_use }
