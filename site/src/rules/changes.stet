@@ -2,6 +2,7 @@
 import ./coins { Coin, is_same_coin }
 import ./collection { Collection }
 import ./dies { DieId, Pick, Telltale, adds_no_namesakes }
+import ./outcomes
 import ./verdicts { judge }
 
 pub type Change =
@@ -14,9 +15,40 @@ pub type Change =
   | remove_coin(number: Int)
   | replace(Collection)
 
+spec fn is_allowed(owned: Collection, change: Change) -> Bool {
+  match change {
+    :keep(front, back) =>
+      outcomes.may_pick(owned, front, :front) and outcomes.may_pick(owned, back, :back)
+    :rename(id, telltale) => outcomes.may_rename(owned, id, telltale)
+    :merge(gone, kept) => outcomes.may_merge(owned, gone, kept)
+    :unmerge(id) => outcomes.may_unmerge(owned, id)
+    :remove_die(id) => outcomes.may_remove_die(owned, id)
+    :write_note(number, _) | :remove_coin(number) => outcomes.has_coin(owned, number)
+    :replace(_) => true
+  }
+}
+
+spec fn is_made(before: Collection, after: Collection, change: Change) -> Bool {
+  match change {
+    :keep(front, back) => outcomes.keeps(before, after, front, back)
+    :rename(id, telltale) => outcomes.renames(before, after, id, telltale)
+    :merge(gone, kept) => outcomes.merges(before, after, gone, kept)
+    :unmerge(id) => outcomes.unmerges(before, after, id)
+    :remove_die(id) => outcomes.removes_die(before, after, id)
+    :write_note(number, note) => outcomes.writes_note(before, after, number, note)
+    :remove_coin(number) => outcomes.removes_coin(before, after, number)
+    :replace(other) => identical(after, other)
+  }
+}
+
 // Makes the change, and returns a sentence that says what it did.
 pub fn apply(edit owned: Collection, change: Change) -> Text {
+  // A change does just what it names, or else is refused for a reason and does nothing.
+  claim succeeds == is_allowed(old owned, change)
+  claim if succeeds { is_made(old owned, owned, change) }
   claim if fails { identical(owned, old owned) }
+  claim change is :replace(_)
+    or (owned.series == old owned.series and owned.next_coin >= old owned.next_coin)
 
   // Nothing that's done to a die can cost a coin.
   claim if change is :rename(_, _) | :merge(_, _) | :unmerge(_) | :remove_die(_) {

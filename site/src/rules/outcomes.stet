@@ -1,8 +1,83 @@
 // What each change does, and all that it leaves alone. These are written apart from the code that
 // makes the changes, which is proved to agree with them.
-import ./coins { Coin }
+import ./coins { Coin, Face, has_returned, is_same_coin }
 import ./collection { Collection }
-import ./dies { Die, DieId, Telltale }
+import ./dies { Die, DieId, Pick, Side, Telltale }
+
+pub spec fn may_pick(owned: Collection, pick: Pick, side: Side) -> Bool {
+  match pick {
+    :known(id) => owned.dies.get(id) is some(die) and die.side == side and die.merged_into is none
+    :fresh(telltale) => every _, die in owned.dies { not die.is_called(telltale.name, side) }
+  }
+}
+
+pub spec fn keeps(before: Collection, after: Collection, front: Pick, back: Pick) -> Bool {
+  coin = after.coins.last() else return false
+  after.coins == before.coins + [coin]
+    and coin.number == before.next_coin
+    and coin.note.is_empty()
+    and is_struck_from(before, after, coin.front, front, :front)
+    and is_struck_from(before, after, coin.back, back, :back)
+    and (every id, die in before.dies { after.dies.get(id) == die })
+    and (every id, _ in after.dies {
+      before.dies.has(id) or id == coin.front.die or id == coin.back.die
+    })
+}
+
+spec fn is_struck_from(
+  before: Collection,
+  after: Collection,
+  face: Face,
+  pick: Pick,
+  side: Side,
+) -> Bool {
+  if not face.earlier.is_empty() { return false }
+  match pick {
+    :known(id) => face.die == id
+    :fresh(telltale) => not before.dies.has(face.die)
+      and after.dies.get(face.die) == Die { side, telltale }
+  }
+}
+
+pub spec fn may_merge(owned: Collection, gone: DieId, kept: DieId) -> Bool {
+  gone != kept
+    and (any side: Side {
+      may_pick(owned, :known(gone), side) and may_pick(owned, :known(kept), side)
+    })
+}
+
+pub spec fn merges(before: Collection, after: Collection, gone: DieId, kept: DieId) -> Bool {
+  die = before.dies.get(gone) else return false
+  after.dies.get(gone) == Die { ..die, merged_into: kept }
+    and spares_other_dies(before, after, gone)
+    and after.coins.size == before.coins.size
+    and (every at, coin in before.coins {
+      is_same_coin(after.coins[at], coin)
+        and has_moved(coin.front, after.coins[at].front, gone, kept)
+        and has_moved(coin.back, after.coins[at].back, gone, kept)
+    })
+}
+
+spec fn has_moved(before: Face, after: Face, gone: DieId, kept: DieId) -> Bool {
+  if before.die != gone { return after == before }
+  after.die == kept and after.earlier == before.earlier + [gone]
+}
+
+pub spec fn may_unmerge(owned: Collection, restored: DieId) -> Bool {
+  owned.dies.get(restored) is some(die) and die.merged_into is not none
+}
+
+pub spec fn unmerges(before: Collection, after: Collection, restored: DieId) -> Bool {
+  die = before.dies.get(restored) else return false
+  after.dies.get(restored) == Die { ..die, merged_into: none }
+    and spares_other_dies(before, after, restored)
+    and after.coins.size == before.coins.size
+    and (every at, coin in before.coins {
+      is_same_coin(after.coins[at], coin)
+        and has_returned(coin.front, after.coins[at].front, restored)
+        and has_returned(coin.back, after.coins[at].back, restored)
+    })
+}
 
 pub spec fn may_rename(owned: Collection, id: DieId, telltale: Telltale) -> Bool {
   die = owned.dies.get(id) else return false
