@@ -10,6 +10,12 @@ import ./views/dock { Dock }
 import ./views/legend { Legend }
 import ./views/open_sheet { OpenSheet }
 
+// Nothing is saved but by a change, or by its undo or redo.
+claim never uses Storage.set except [cabinet.make, cabinet.step]
+
+// The whole collection is only replaced after a yes.
+claim before cabinet.make(change) { change is not :replace(_) or dialog.confirm returned true }
+
 // A fair in a field may have no signal.
 const config = site.Config {
   base: "./",

@@ -31,6 +31,7 @@ pub fn examine(owned: Collection, arranged: [Ladder], front: Pick, back: Pick) -
   }
 
   claim (result.headline == :duplicate) == not result.duplicates.is_empty()
+  claim (result.headline == :bridge) == (judge(owned.coins, front, back) == :bridge)
 
   verdict = judge(owned.coins, front, back)
   duplicates =

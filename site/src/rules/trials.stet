@@ -10,11 +10,20 @@ pub fn Trial.pick(self, side: Side) -> Pick? {
   if side == :front { @front } else { @back }
 }
 
-pub fn Trial.pair(self) -> (Pick, Pick)? { (try @front, try @back) }
+pub fn Trial.pair(self) -> (Pick, Pick)? {
+  claim (result is none) == (@front is none or @back is none)
+  claim if result is some((front, back)) { @front == front and @back == back }
+
+  (try @front, try @back)
+}
 
 pub fn Trial.is_empty(self) -> Bool { @front is none and @back is none }
 
 pub fn Trial.picking(self, side: Side, pick: Pick?) -> Trial {
+  claim every other: Side {
+    result.pick(other) == (if other == side { pick } else { @pick(other) })
+  }
+
   if side == :front { Trial { ..self, front: pick } } else { Trial { ..self, back: pick } }
 }
 

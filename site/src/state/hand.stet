@@ -23,6 +23,8 @@ pub fn choose(side: Side, pick: Pick) {
 }
 
 pub fn toggle(side: Side, pick: Pick) {
+  claim never uses Storage
+
   if @trial.pick(side) == pick { @picks = @trial.picking(side, none) } else { choose(side, pick) }
 }
 
