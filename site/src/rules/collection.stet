@@ -20,7 +20,7 @@ pub type Collection {
   claim every coin in @coins {
     fits(@dies, coin.front, :front) and fits(@dies, coin.back, :back)
   }
-  // A merged die leads to a standing one of its side, from whose sheet its merge can be undone.
+  // A merged die leads to a standing one of its side, so merges never form a loop.
   // allow(slow-guard): The inner loop is over one die's merges, which are few.
   claim every id, die in @dies { leads_to_standing(@dies, id, die.side) }
   // A coin's history is that of its dies.
