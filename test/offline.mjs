@@ -29,7 +29,7 @@ async function serveSite() {
     response.end(body);
   });
 
-  await once(server.listen(Number(process.env.PORT), "127.0.0.1"), "listening");
+  await once(server.listen(0, "127.0.0.1"), "listening");
   site.address = `http://127.0.0.1:${server.address().port}/`;
   site.stop = () => {
     server.close();
