@@ -1,5 +1,5 @@
 // A thumb often taps twice, and its second tap lands on whatever the first has put there.
-import test_tabs { BrowserTab, wait }
+import test_tabs { BrowserTab, css, wait }
 import ./helpers { open_phone, press, sample_totals, totals }
 
 with test_tabs
@@ -22,4 +22,62 @@ test "a double tap on a coin's pencil opens that coin, and doesn't remove it" {
   tap(tab, "Edit coin 1", 2)
   expect totals(tab) == sample_totals
   expect tab.is_visible("Coin No. 1")
+}
+
+type Errand = keep | merge | remove_coin | start_series
+
+fn taps_for(errand: Errand) -> List<Text> {
+  match errand {
+    :keep => [
+      "Find or add a front die",
+      css("[role=option]", showing: "Collar cross"),
+      "Find or add a back die",
+      "New die",
+      "Ring",
+      "Try this die",
+      "Keep coin",
+      "Undo",
+      "Redo",
+    ]
+    :merge => [
+      "Front: Ring nose",
+      "Edit Ring nose",
+      "Merge",
+      css("[role=option]", showing: "Long curl"),
+      "Merge dies",
+      "Edit Long curl",
+      "Undo merge of Ring nose",
+      "Edit Long curl",
+      "Rename",
+      "Ring",
+      "Save",
+      "Dismiss",
+    ]
+    :remove_coin => [
+      "My coins", "Edit coin 12", "Cancel", "Edit coin 5", "Remove this coin", "Done",
+      "Close notice", "Front: Ring nose", "Edit Ring nose", "Remove this die", "More",
+      "Undo last change",
+    ]
+    :start_series => ["More", "Start a new series", "Start", "Leave it", "Start", "Replace it"]
+  }
+}
+
+// These stay under the thumb, and a second tap is meant to turn them off.
+fn is_toggle(target: Str) -> Bool { target == "More" or target.starts_with("Front: ") }
+
+test "two quick taps on a button do just what one does" {
+  set_time_limit(300s)
+  (width, height) = each((390, 700), (640, 360))
+  errand = each(Errand.keep, Errand.merge, Errand.remove_coin, Errand.start_series)
+  steady = open_phone(width: width, height: height)
+  shaky = open_phone(width: width, height: height, browser: "shaky")
+  for target in taps_for(errand) {
+    if target == "Start" {
+      for tab in [steady, shaky] { tab.type("Name of the series", "Short cross") }
+    }
+
+    tap(steady, target, 1)
+    tap(shaky, target, if is_toggle(target) { 1 } else { 2 })
+    expect (target, shaky.screen()) == (target, steady.screen())
+  }
 }

@@ -75,8 +75,8 @@ pub fn rename_die(tab: BrowserTab, side: Str, name: Str, typed: Str) {
   press(tab, ["Save"])
 }
 
-pub fn open_phone(width: Int = 390, height: Int = 700) -> BrowserTab {
-  tab = open_blank_tab()
+pub fn open_phone(width: Int = 390, height: Int = 700, browser: Str = "tab") -> BrowserTab {
+  tab = open_blank_tab(browser: browser)
   tab.resize(width, height)
   tab.set_reduced_motion(true)
   tab.visit("/")
