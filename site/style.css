@@ -35,7 +35,7 @@
 
 /* Every control is big enough for a thumb. */
 button { min-height: 3.5rem; border: 2px solid var(--ink); font-size: 1.125rem; font-weight: 700; white-space: normal; touch-action: manipulation }
-.settling :is(.pair, .toast) button { pointer-events: none }
+.settling :is(button, input, label, select, [role="option"]), .settling ::backdrop { pointer-events: none }
 .pair { display: grid; grid-auto-flow: column; grid-auto-columns: minmax(0, 1fr); gap: 0.625rem }
 .pair > button { padding-inline: 0.5rem }
 

@@ -4,7 +4,7 @@ import widgets/toasts
 import ./rules/sample { sample_series }
 import ./state/cabinet
 import ./state/hand
-import ./state/sheets
+import ./state/taps
 import ./views/diagram { Diagram, EmptyDiagram }
 import ./views/dock { Dock }
 import ./views/legend { Legend }
@@ -29,7 +29,7 @@ const config = site.Config {
 }
 
 view Page() {
-  <main class="app light" class.settling={sheets.is_settling}>
+  <main class="app light" class.settling={taps.is_settling}>
     <div class="tabletop">
       <Masthead/>
       if hand.plan.markers.is_empty() { <EmptyDiagram/> } else { <Diagram/> }
@@ -38,7 +38,7 @@ view Page() {
     <Dock/>
     <OpenSheet/>
     <dialog.ConfirmDialog/>
-    <toasts.ToastList dismiss_label="Close notice"/>
+    <toasts.ToastList dismiss_label="Close notice" on.click={taps.settle()}/>
   </main>
 }
 

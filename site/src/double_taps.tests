@@ -81,3 +81,14 @@ test "two quick taps on a button do just what one does" {
     expect (target, shaky.screen()) == (target, steady.screen())
   }
 }
+
+test "a tap beside a sheet closes it, unless it's the second half of the one that opened it" {
+  set_time_limit(120s)
+  tab = open_phone(width: 1280)
+  tap(tab, "Find or add a back die", 2)
+  expect tab.is_visible("Which back die is it?")
+  tab.pointer_down()
+  tab.pointer_up()
+  wait(600ms)
+  expect not tab.is_visible("Which back die is it?")
+}

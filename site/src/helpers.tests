@@ -58,7 +58,7 @@ pub fn add_die(tab: BrowserTab, side: Str, name: Str) {
 }
 
 pub fn open_die(tab: BrowserTab, side: Str, name: Str) {
-  if tab.is_visible("Dismiss") { tab.click("Dismiss") }
+  if tab.is_visible("Dismiss") { press(tab, ["Dismiss"]) }
   press(tab, ["{side}: {name}", "Edit {name}"])
 }
 

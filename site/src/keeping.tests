@@ -1,5 +1,7 @@
 import test_tabs { css, open_tab }
-import ./helpers { drawn_lines, sample_lines, sample_totals, text_of, totals, try_pair, verdict }
+import ./helpers {
+  drawn_lines, press, sample_lines, sample_totals, text_of, totals, try_pair, verdict,
+}
 
 with test_tabs
 
@@ -30,13 +32,12 @@ test "changes are undone and redone in order, and only the latest has a notice" 
   tab = open_tab("/")
   for back in ["Broken arm", "Rim crack"] {
     try_pair(tab, "Ring nose", back)
-    tab.click("Keep coin")
+    press(tab, ["Keep coin"])
   }
 
-  tab.click("Undo")
+  press(tab, ["Undo"])
   expect totals(tab) == "13 coins · 14 dies · 3 chains"
-  tab.click("More")
-  tab.click("Undo last change")
+  press(tab, ["More", "Undo last change"])
   expect tab.is_visible("Undone: Kept coin No. 13.") and totals(tab) == sample_totals
   tab.click("Redo")
   expect tab.is_visible("Kept coin No. 13.")
@@ -47,7 +48,7 @@ test "two tabs each keep a coin, and neither can undo the other's" {
   (first, second) = (open_tab("/"), open_tab("/"))
   try_pair(first, "Ring nose", "Rim crack")
   try_pair(second, "Collar cross", "Broken arm")
-  first.click("Keep coin")
+  press(first, ["Keep coin"])
   expect text_of(second, ".verdict h2") == "New pairing"
   second.click("Keep coin")
   expect totals(first) == "14 coins · 14 dies · 2 chains"

@@ -1,4 +1,4 @@
-import test_tabs { css, open_tab }
+import test_tabs { css, open_tab, wait }
 import ./helpers {
   add_die, begin_merge, drawn_lines, open_die, press, sample_lines, sample_totals, totals, try_pair,
 }
@@ -28,6 +28,7 @@ test "a backup carries the collection to another device, merges and all" {
   phone.add_file("backup.json", "application/json", home.downloads()[0].body)
   press(phone, ["More", "Back up or restore"])
   phone.type("Restore a backup", "backup.json")
+  wait(1s)
   press(phone, ["Replace it"])
   expect totals(phone) == "12 coins · 13 dies · 2 chains"
   open_die(phone, "Front", "Cracked crown")

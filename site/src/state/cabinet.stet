@@ -6,6 +6,7 @@ import ../rules/changes { Change, apply }
 import ../rules/collection { Collection }
 import ../rules/ladders { arrange }
 import ../rules/sample { sample_collection }
+import ./taps
 
 data Version { contents: Collection, made_by: Text }
 
@@ -47,6 +48,7 @@ pub table Direction | label: Str {
 }
 
 pub fn step(direction: Direction) {
+  taps.settle()
   @saved.read_again()
   var version = current_version()
   has_moved = if direction == :undo {

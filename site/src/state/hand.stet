@@ -4,6 +4,7 @@ import ../rules/findings { examine }
 import ../rules/layout { lay_out, marker_id }
 import ../rules/trials { Trial }
 import ./cabinet
+import ./taps
 
 var picks = Trial {}
 
@@ -34,6 +35,7 @@ pub fn dismiss() {
   claim never uses Storage
 
   @picks = Trial {}
+  taps.settle()
 }
 
 pub fn keep() {

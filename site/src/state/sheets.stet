@@ -2,6 +2,7 @@
 import ../rules/dies { DieId, Side }
 import ./cabinet
 import ./hand
+import ./taps
 
 pub type Sheet =
   | find_die(Side)
@@ -39,20 +40,10 @@ task close_when_stale {
 pub fn open(sheet: Sheet) {
   cabinet.hide_notice()
   @requested = sheet
-  settle()
+  taps.settle()
 }
 
 pub fn close() {
   @requested = none
-  settle()
-}
-
-// The buttons of each sheet lie over those of the next, and of the dock. They rest for a moment
-// after a change, so that a double tap can't keep a coin by accident.
-pub live is_settling = settle.running
-
-action settle() {
-  restart if running
-
-  await sleep(350ms)
+  taps.settle()
 }

@@ -8,6 +8,7 @@ import ../rules/collection { Collection }
 import ../state/cabinet
 import ../state/hand
 import ../state/sheets
+import ../state/taps
 import ./sheet_parts { SheetBody }
 
 pub view NewSeries() {
@@ -56,6 +57,7 @@ pub view Backup() {
 
 fn replace_collection(take other: Collection) {
   leaving = "{cabinet.owned.series}, with {cabinet.owned.coins.size.with_noun("coin", "coins")}"
+  taps.settle()
   is_sure = await dialog.confirm(
     "Replace your collection?",
     detail: "{leaving}, will be gone unless you have a backup.",
@@ -63,6 +65,7 @@ fn replace_collection(take other: Collection) {
     decline: "Leave it",
     is_destructive: true,
   )
+  taps.settle()
   if not is_sure { return }
   hand.dismiss()
   sheets.close()
