@@ -92,3 +92,16 @@ test "a coin that couldn't be saved is warned of, and is saved with the next one
   tab.reload()
   expect totals(tab) == "14 coins · 14 dies · 1 chain"
 }
+
+test "undoing a change that couldn't be saved doesn't erase another tab's coin" {
+  (first, second) = (open_tab("/"), open_tab("/"))
+  first.set_storage_full(true)
+  try_pair(first, "Ring nose", "Low moon")
+  press(first, ["Keep coin"])
+  first.set_storage_full(false)
+  add_die(second, "front", "Squint")
+  press(second, ["Back: Low moon", "Keep coin"])
+  press(first, ["More", "Undo last change"])
+  second.reload()
+  expect totals(second) == "13 coins · 15 dies · 3 chains"
+}
