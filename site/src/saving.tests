@@ -1,7 +1,12 @@
-import test_tabs { css, open_tab, wait }
+import json
+import random
+import test_tabs { BrowserTab, css, open_tab, wait }
 import ./helpers {
-  add_die, begin_merge, drawn_lines, open_die, press, sample_lines, sample_totals, totals, try_pair,
+  add_die, begin_merge, drawn_lines, open_die, press, sample_lines, sample_totals, seed_count,
+  totals, try_pair,
 }
+import ./rules/collection { Collection }
+import ./rules/sample { sample_collection }
 
 with test_tabs
 
@@ -104,4 +109,33 @@ test "undoing a change that couldn't be saved doesn't erase another tab's coin" 
   press(first, ["More", "Undo last change"])
   second.reload()
   expect totals(second) == "13 coins · 15 dies · 3 chains"
+}
+
+fn count_saved(tab: BrowserTab, front: Str) -> Int {
+  saved =
+    json.decode<Collection>(tab.stored(:unsent, "collection") else json.encode(sample_collection()))
+  saved.coins.count(coin => saved.name(coin.front.die) == front)
+}
+
+test "whichever saves fail, nothing that one tab does costs the other a saved coin" {
+  set_time_limit(120s)
+  var rng = random.new(each(0..seed_count))
+  tabs = [open_tab("/"), open_tab("/")]
+  fronts = ["Ring nose", "Long curl"]
+  for _ in 0..30 {
+    at = rng.below(2)
+    tab = tabs[at]
+    before = count_saved(tab, fronts[1 - at])
+    tab.set_storage_full(rng.below(5) == 0)
+    if rng.below(2) == 0 {
+      add_die(tab, "back", "")
+      press(tab, ["Front: {fronts[at]}", "Keep coin"])
+    } else {
+      item = ["Undo last change", "Redo last change"][rng.below(2)]
+      press(tab, ["More"])
+      if tab.is_enabled(item) { press(tab, [item]) } else { tab.press("escape") }
+    }
+
+    expect count_saved(tab, fronts[1 - at]) == before
+  }
 }
