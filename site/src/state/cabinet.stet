@@ -58,7 +58,9 @@ pub fn step(direction: Direction) {
   }
 
   if not has_moved { return }
-  @saved.set(version.contents)
+
+  // After a failed save this tab is behind the others, and `set` would erase what they've saved.
+  @saved.change(it => it = copy version.contents)
   match direction {
     :undo => announce("Undone: {@last_change}", :redo)
     :redo => announce(version.made_by, :undo)
