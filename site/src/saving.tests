@@ -139,3 +139,14 @@ test "whichever saves fail, nothing that one tab does costs the other a saved co
     expect count_saved(tab, fronts[1 - at]) == before
   }
 }
+
+test "a note that couldn't be saved isn't called saved, and a reload asks first" {
+  tab = open_tab("/")
+  tab.set_storage_full(true)
+  press(tab, ["My coins", "Edit coin 7"])
+  tab.type("Note", "Holed")
+  press(tab, ["Save"])
+  expect tab.has_text(css(".toast"), "That change couldn't be saved.")
+  tab.reload()
+  expect tab.browser_messages() == ["Leave site?"]
+}
