@@ -1,6 +1,6 @@
 // Undo and redo, and changes that are made by a tab that has missed another's save.
 import json
-import test_tabs { BrowserTab, open_tab }
+import test_tabs { BrowserTab, css, open_tab }
 import ./helpers { add_die, begin_merge, open_die, press, rename_die, totals, try_pair }
 import ./rules/changes { Change, apply }
 import ./rules/collection { Collection }
@@ -75,6 +75,25 @@ test "every kind of change is undone and redone to just what was saved" {
     press(tab, ["More", "Redo last change"])
     expect saved_text(tab) == version
   }
+}
+
+test "the notice of every change, undo and redo says so just when it wasn't saved" {
+  set_time_limit(120s)
+  tab = open_tab("/")
+  is_full = each(false, true)
+  tab.set_storage_full(is_full)
+  for deed in Deed.all {
+    carry_out(tab, deed)
+    expect tab.has_text(css(".toast"), "couldn't be saved") == is_full
+  }
+
+  for button in ["Undo", "Redo"] {
+    press(tab, [button])
+    expect tab.has_text(css(".toast"), "couldn't be saved") == is_full
+  }
+
+  tab.reload()
+  expect tab.browser_messages().has("Leave site?") == is_full
 }
 
 test "a tab that slept through another's coin doesn't lose it by an undo or a redo" {
