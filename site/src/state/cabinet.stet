@@ -1,4 +1,5 @@
 // The saved collection, and the history of its changes.
+import router
 import storage
 import extra/undo { History }
 import widgets/toasts
@@ -27,6 +28,12 @@ pub live is_unreadable = @saved.is_unreadable
 pub live has_failed_to_save = @saved.has_failed
 pub live can_undo = @history.can_undo()
 pub live can_redo = @history.can_redo()
+
+task guard_unsaved_changes {
+  run while @has_failed_to_save
+
+  await router.ask_before_leaving("Leave, and lose the changes that couldn't be saved?")
+}
 
 pub fn make(change: Change) {
   @saved.read_again()
@@ -75,7 +82,8 @@ fn current_version() -> Version { Version { contents: @owned, made_by: @last_cha
 action announce(summary: Text, offered: Direction) {
   restart if running
 
-  if await toasts.show_with_button(summary, offered.label) { step(offered) }
+  notice = if @has_failed_to_save { "That change couldn't be saved." } else { summary }
+  if await toasts.show_with_button(notice, offered.label) { step(offered) }
 }
 
 pub fn hide_notice() { announce.stop() }
