@@ -60,3 +60,12 @@ test "a name that's taken is refused, and a form that's left changes nothing" {
   press(tab, ["Cancel"])
   expect tab.is_visible("Coin in hand? Tap its two dies.") and tab.count(css(".marker")) == 14
 }
+
+test "a pasted name is taken if it reads the same, and is blank if nothing of it shows" {
+  tab = open_tab("/")
+  add_die(tab, "front", each("Long\u{a0}curl", "Long curl\u{200b}"))
+  expect tab.is_visible("You already have a front die called Long curl.")
+  tab.type("Name", "\u{200e}")
+  press(tab, ["Try this die"])
+  expect text_of(tab, ".marker.fresh") == "Crack at top"
+}
