@@ -30,3 +30,34 @@ test "the thousandth die with the longest telltale still gets a name that fits" 
   offered = suggest_name(:crescent, :bottom_right, owned, :back)
   expect read_name(offered, owned, :back) == "Crescent at bottom righ 1000"
 }
+
+table Invisible    | text: Str {
+  soft_hyphen      | "\u{ad}"
+  zero_width_space | "\u{200b}"
+  joiner           | "\u{200d}"
+  direction_mark   | "\u{200e}"
+  word_joiner      | "\u{2060}"
+  isolate_end      | "\u{2069}"
+  emoji_selector   | "\u{fe0f}"
+  byte_order_mark  | "\u{feff}"
+}
+
+// Each has its place in the name, which has room for this many.
+type Hidden = List<(Invisible, Size)> where it.size <= 12
+
+test "a name that reads the same is taken, and finds its die" (hidden: Hidden) {
+  space = each(" ", "\u{a0}", "\u{202f}", "\u{3000}", " \u{a0}")
+  var parts: List<Text> = [space, "Lo", "ng", space, "c", "url", space]
+  for (invisible, at) in hidden { parts.insert(at % (parts.size + 1), invisible.text) }
+
+  (owned, typed) = (sample_collection(), parts.join(""))
+  expect read_name(typed, owned, :front) fails BadName {
+    reason: "You already have a front die called Long curl.",
+  }
+
+  expect not owned.accepts(:fresh(Telltale { name: read_name(typed, owned, :back) }), :front)
+  expect search(owned, :front, typed) == [DieId(3)]
+}
+
+// Some scripts and emoji need their joiners, so a name keeps them.
+expect read_name("🐦\u{200d}⬛", sample_collection(), :front) == "🐦\u{200d}⬛"
