@@ -1,8 +1,7 @@
 // The collection, and every way in which it can change.
 import json { Json }
-import unicode
 import ./coins { Coin, Face, has_returned, is_same_coin }
-import ./dies { Die, DieId, Pick, Side, Telltale, adds_no_namesakes }
+import ./dies { Die, DieId, Pick, Side, Telltale, adds_no_namesakes, name_key }
 import ./merges { fits, has_followed_merges, leads_to_standing, stands, still_lead_to_standing }
 import ./outcomes
 
@@ -56,10 +55,8 @@ pub fn Collection.accepts(self, pick: Pick, side: Side) -> Bool {
 }
 
 fn Collection.is_free(self, name: Str, side: Side, renamed: DieId? = none) -> Bool {
-  wanted = unicode.name_key(name)
-  @dies.all(
-    (id, die) => die.side != side or renamed == id or unicode.name_key(die.telltale.name) != wanted
-  )
+  wanted = name_key(name)
+  @dies.all((id, die) => die.side != side or renamed == id or name_key(die.telltale.name) != wanted)
 }
 
 pub fn Collection.telltale(self, pick: Pick) -> Telltale {
@@ -87,8 +84,7 @@ pub fn Collection.keep(edit self, front: Pick, back: Pick) -> Coin {
   claim every id, added in @dies {
     (old @dies).has(id)
       or (every _, die in old @dies {
-        die.side != added.side
-          or unicode.name_key(die.telltale.name) != unicode.name_key(added.telltale.name)
+        die.side != added.side or name_key(die.telltale.name) != name_key(added.telltale.name)
       })
   }
 

@@ -17,6 +17,17 @@ pub fn Side.other(self) -> Side {
 
 pub type Name = Text where 1 <= it.char_count() <= max_name_length
 
+// Names are compared by this. It ignores case, the kind of space, and the characters that don't
+// show, which pasted text often has.
+pub fn name_key(name: Str) -> Text {
+  var shown = ""
+  for char in name.chars {
+    if not unicode.is_default_ignorable(char) { shown.push_char(char) }
+  }
+
+  unicode.name_key(unicode.words(shown).join(" "))
+}
+
 pub table Flaw | label: Str {
   crack        | "Crack"
   pellet       | "Pellet"
@@ -47,7 +58,7 @@ pub data Die { side: Side, telltale: Telltale, merged_into: DieId? = none }
 pub Die is Json
 
 pub spec fn Die.is_called(self, name: Str, side: Side) -> Bool {
-  @side == side and unicode.name_key(@telltale.name) == unicode.name_key(name)
+  @side == side and name_key(@telltale.name) == name_key(name)
 }
 
 // Two dies of a side share a name afterward only if they did before, as those of a backup may.

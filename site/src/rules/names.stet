@@ -1,7 +1,7 @@
 // Naming a die, and finding one by its name.
 import unicode
 import ./collection { Collection }
-import ./dies { Die, DieId, Flaw, Name, Side, Spot, max_name_length }
+import ./dies { Die, DieId, Flaw, Name, Side, Spot, max_name_length, name_key }
 
 pub data BadName { reason: Text }
 
@@ -27,15 +27,13 @@ pub fn suggest_name(
   renamed: DieId? = none,
 ) -> Text {
   claim every id, die in owned.dies {
-    die.side != side
-      or renamed == id
-      or unicode.name_key(die.telltale.name) != unicode.name_key(result)
+    die.side != side or renamed == id or name_key(die.telltale.name) != name_key(result)
   }
 
-  taken = Set.of(rivals(owned, side, renamed).map(die => unicode.name_key(die.telltale.name)))
+  taken = Set.of(rivals(owned, side, renamed).map(die => name_key(die.telltale.name)))
   usual = "{flaw.label} at {spot.label.lower_ascii()}"
   var name = copy usual, number = 1
-  while taken.has(unicode.name_key(name)) {
+  while taken.has(name_key(name)) {
     number += 1
 
     // From 1000 on, the longest words leave no room for the number, so they give way.
@@ -54,7 +52,7 @@ pub fn read_name(typed: Str, owned: Collection, side: Side, renamed: DieId? = no
   name = Name.of(unicode.trim(typed).words().list().join(" "))
     else fail BadName { reason: "Use 1 to {max_name_length} letters, so that it fits the diagram." }
   for die in rivals(owned, side, renamed) {
-    if unicode.name_key(die.telltale.name) == unicode.name_key(name) {
+    if name_key(die.telltale.name) == name_key(name) {
       kind = if die.merged_into is none { side.name } else { "merged" }
       fail BadName { reason: "You already have a {kind} die called {die.telltale.name}." }
     }
@@ -75,12 +73,12 @@ pub fn merged_dies(owned: Collection, kept: DieId) -> List<DieId> {
 
 // A die is also found by the name of any that was merged into it.
 pub fn search(owned: Collection, side: Side, query: Str) -> List<DieId> {
-  wanted = unicode.name_key(query)
+  wanted = name_key(query)
   standing = owned.dies.keys().filter(id => owned.has_standing(id, side))
   found = standing.filter(id => {
-    all_names = ([id] + merged_dies(owned, id)).map(it => unicode.name_key(owned.name(it)))
+    all_names = ([id] + merged_dies(owned, id)).map(it => name_key(owned.name(it)))
     all_names.any(name => wanted.words().list().all(word => name.contains(word)))
   })
 
-  found.sorted_by(id => unicode.name_key(owned.name(id)))
+  found.sorted_by(id => name_key(owned.name(id)))
 }

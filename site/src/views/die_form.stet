@@ -1,5 +1,5 @@
 // Describing a die: its name, and the mark that's drawn on it.
-import ../rules/dies { DieId, Flaw, Side, Spot, Telltale }
+import ../rules/dies { DieId, Flaw, Side, Spot, Telltale, name_key }
 import ../rules/layout { marker_id }
 import ../rules/names { read_name, suggest_name }
 import ../state/cabinet
@@ -59,7 +59,7 @@ view DieForm(
   live suggestion = suggest_name(@sketch.flaw, @sketch.spot, cabinet.owned, side, renamed: renamed)
 
   fn save() {
-    typed = if @sketch.name.is_blank() { @suggestion } else { @sketch.name }
+    typed = if name_key(@sketch.name).is_empty() { @suggestion } else { @sketch.name }
     name = read_name(typed, cabinet.owned, side, renamed: renamed) catch bad {
       @problem = bad.reason
       Window.focus("die-name")
