@@ -6,9 +6,18 @@ import ./helpers {
   totals, try_pair,
 }
 import ./rules/collection { Collection }
+import ./rules/dies { Telltale }
 import ./rules/sample { sample_collection }
 
 with test_tabs
+
+// Stops at the question, or at the refusal.
+fn restore(tab: BrowserTab, backup: Str) {
+  tab.add_file("backup.json", "application/json", backup.bytes)
+  press(tab, ["More", "Back up or restore"])
+  tab.type("Restore a backup", "backup.json")
+  wait(1s)
+}
 
 test "a new series replaces the collection only after a yes" {
   tab = open_tab("/")
@@ -30,10 +39,7 @@ test "a backup carries the collection to another device, merges and all" {
   press(home, ["Merge dies", "Dismiss", "More", "Back up or restore", "Save a backup"])
 
   phone = open_tab("/", browser: "phone")
-  phone.add_file("backup.json", "application/json", home.downloads()[0].body)
-  press(phone, ["More", "Back up or restore"])
-  phone.type("Restore a backup", "backup.json")
-  wait(1s)
+  restore(phone, home.downloads()[0].text())
   press(phone, ["Replace it"])
   expect totals(phone) == "12 coins · 13 dies · 2 chains"
   open_die(phone, "Front", "Cracked crown")
@@ -149,4 +155,15 @@ test "a note that couldn't be saved isn't called saved, and a reload asks first"
   expect tab.has_text(css(".toast"), "That change couldn't be saved.")
   tab.reload()
   expect tab.browser_messages() == ["Leave site?"]
+}
+
+test "a coin's sheet closes if another tab restores a backup with another coin of its number" {
+  var other = Collection("Short cross")
+  _ = other.keep(:fresh(Telltale { name: "Squint" }), :fresh(Telltale { name: "Halo" }))
+  (first, second) = (open_tab("/"), open_tab("/"))
+  press(first, ["My coins", "Edit coin 1"])
+  expect first.is_visible("Remove this coin")
+  restore(second, json.encode(other))
+  press(second, ["Replace it"])
+  expect not first.is_visible("Remove this coin")
 }
