@@ -1,7 +1,7 @@
 // Undo and redo, and changes that are made by a tab that has missed another's save.
 import json
-import test_tabs { BrowserTab, css, open_tab }
-import ./helpers { add_die, begin_merge, open_die, press, rename_die, totals, try_pair }
+import test_tabs { BrowserTab, css, open_tab, wait }
+import ./helpers { add_die, begin_merge, open_die, press, totals, try_pair }
 import ./rules/changes { Change, apply }
 import ./rules/collection { Collection }
 import ./rules/dies { DieId }
@@ -26,35 +26,52 @@ fn change_unheard(tab: BrowserTab, change: Change) {
 // In this order, each has something to act on.
 type Deed = keep | rename | merge | unmerge | write_note | remove_coin | remove_die | start_series
 
-fn carry_out(tab: BrowserTab, deed: Deed) {
+// Takes every step but the last, and returns the button for that.
+fn prepare(tab: BrowserTab, deed: Deed) -> Text {
   match deed {
     :keep => {
       add_die(tab, "front", "Squint")
-      press(tab, ["Back: Low moon", "Keep coin"])
+      press(tab, ["Back: Low moon"])
+      "Keep coin"
     }
-    :rename => rename_die(tab, "Front", "Squint", "Wink")
+    :rename => {
+      open_die(tab, "Front", "Squint")
+      press(tab, ["Rename"])
+      tab.type("Name", "Wink")
+      "Save"
+    }
     :merge => {
       begin_merge(tab, "Front", "Wink", "Ring nose")
-      press(tab, ["Merge dies"])
+      "Merge dies"
     }
-    :unmerge => press(tab, ["Edit Ring nose", "Undo merge of Wink", "Dismiss"])
+    :unmerge => {
+      press(tab, ["Edit Ring nose"])
+      "Undo merge of Wink"
+    }
     :write_note => {
-      press(tab, ["My coins", "Edit coin 13"])
+      press(tab, ["Dismiss", "My coins", "Edit coin 13"])
       tab.type("Note", "Holed")
-      press(tab, ["Save"])
+      "Save"
     }
-    :remove_coin => press(tab, ["Edit coin 13", "Remove this coin", "Done"])
+    :remove_coin => {
+      press(tab, ["Edit coin 13"])
+      "Remove this coin"
+    }
     :remove_die => {
+      press(tab, ["Done"])
       open_die(tab, "Front", "Wink")
-      press(tab, ["Remove this die"])
+      "Remove this die"
     }
     :start_series => {
       press(tab, ["More", "Start a new series"])
       tab.type("Name of the series", "Short cross")
-      press(tab, ["Start", "Replace it"])
+      press(tab, ["Start"])
+      "Replace it"
     }
   }
 }
+
+fn carry_out(tab: BrowserTab, deed: Deed) { press(tab, [prepare(tab, deed)]) }
 
 test "every kind of change is undone and redone to just what was saved" {
   set_time_limit(120s)
@@ -127,4 +144,32 @@ test "two tabs can't merge two dies into each other" {
   press(tab, ["Merge dies"])
   expect tab.is_visible("That can't be done, since the collection has changed.")
   expect saved_text(tab) == before
+}
+
+test "no change that's begun on one collection lands on another that has the same numbers" {
+  set_time_limit(120s)
+  tab = open_tab("/")
+  at = each(0..Deed.all.size)
+  for deed in Deed.all[..at] { carry_out(tab, deed) }
+  button = prepare(tab, Deed.all[at])
+
+  differing = each(`"series":"`, `"name":"`)
+  other = saved_text(tab).replace(differing, "{differing}Other ")
+  tab.store(:unsent, "collection", other, is_heard: each(true, false))
+  wait(1s)
+  if tab.is_visible(button) and tab.is_enabled(button) { press(tab, [button]) }
+  expect saved_text(tab) == other
+  expect tab.count(css(".marker:not(.fresh)[aria-pressed=true]")) == 0
+}
+
+test "any change to a coin or a die goes ahead if another tab has changed something else" {
+  set_time_limit(120s)
+  tab = open_tab("/")
+  for deed in Deed.all.filter(it => it != :start_series) {
+    button = prepare(tab, deed)
+    change_unheard(tab, :write_note(1, deed.name))
+    before = saved_text(tab)
+    press(tab, [button])
+    expect saved_text(tab) != before
+  }
 }
