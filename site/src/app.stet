@@ -14,7 +14,7 @@ import ./views/open_sheet { OpenSheet }
 claim never uses Storage.set except [cabinet.make, cabinet.step]
 
 // The whole collection is only replaced after a yes.
-claim before cabinet.make(change) { change is not :replace(_) or dialog.confirm returned true }
+claim before cabinet.make(change, _) { change is not :replace(_) or dialog.confirm returned true }
 
 // A fair in a field may have no signal.
 const config = site.Config {

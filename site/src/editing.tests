@@ -1,6 +1,7 @@
 import test_tabs { css, open_tab }
 import ./helpers {
-  begin_merge, drawn_lines, open_die, press, sample_lines, sample_totals, text_of, totals, try_pair,
+  begin_merge, drawn_lines, open_die, press, rename_die, sample_lines, sample_totals, text_of,
+  totals, try_pair,
 }
 
 with test_tabs
@@ -68,4 +69,13 @@ test "a die that another tab merges away leaves the trial, and its sheet stays c
   expect first.count(css("dialog")) == 0 and first.is_visible("Coin in hand? Tap its two dies.")
   press(second, ["Undo"])
   expect first.count(css("dialog")) == 0
+}
+
+test "after a reload, a pick and its sheet outlast another tab's change to a different die" {
+  (first, second) = (open_tab("/"), open_tab("/"))
+  rename_die(first, "Front", "Ring nose", "Squint")
+  first.reload()
+  open_die(first, "Front", "Squint")
+  rename_die(second, "Front", "Long curl", "Long lock")
+  expect first.is_visible("Rename") and text_of(first, ".slot bdi") == "Squint"
 }

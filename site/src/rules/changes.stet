@@ -1,8 +1,9 @@
 // Everything that the page can do to the collection.
 import ./coins { Coin, is_same_coin }
-import ./collection { Collection }
+import ./collection { Collection, Refusal }
 import ./dies { DieId, Pick, Telltale, adds_no_namesakes }
 import ./outcomes
+import ./recognition { recognizes_coin, recognizes_die, recognizes_pick }
 import ./verdicts { judge }
 
 pub type Change =
@@ -97,5 +98,36 @@ pub fn apply(edit owned: Collection, change: Change) -> Text {
       owned = other
       "Opened {other.series}."
     }
+  }
+}
+
+// The person chose the change while looking at `seen`, and another tab may have saved since.
+pub fn apply_as_seen(edit owned: Collection, seen: Collection, change: Change) -> Text {
+  claim succeeds == (means_the_same(seen, old owned, change) and is_allowed(old owned, change))
+  claim if succeeds { is_made(old owned, owned, change) }
+  claim if fails { identical(owned, old owned) }
+  claim change is :replace(_) or adds_no_namesakes(old owned.dies, owned.dies)
+
+  // If no other tab has saved, nothing more is refused.
+  claim if identical(seen, old owned) { succeeds == is_allowed(old owned, change) }
+
+  // No note is written over, or removed with its coin, unless it's the one that was seen.
+  claim if succeeds and change is :write_note(number, _) | :remove_coin(number) {
+    any coin in old owned.coins {
+      coin.number == number and (any was in seen.coins { is_same_coin(was, coin) })
+    }
+  }
+
+  if not means_the_same(seen, owned, change) { fail Refusal.changed_elsewhere }
+  apply(edit owned, change)
+}
+
+fn means_the_same(seen: Collection, now: Collection, change: Change) -> Bool {
+  match change {
+    :keep(front, back) => recognizes_pick(seen, now, front) and recognizes_pick(seen, now, back)
+    :merge(gone, kept) => recognizes_die(seen, now, gone) and recognizes_die(seen, now, kept)
+    :rename(id, _) | :unmerge(id) | :remove_die(id) => recognizes_die(seen, now, id)
+    :write_note(number, _) | :remove_coin(number) => recognizes_coin(seen, now, number)
+    :replace(_) => seen == now
   }
 }

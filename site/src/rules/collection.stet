@@ -5,7 +5,13 @@ import ./dies { Die, DieId, Pick, Side, Telltale, adds_no_namesakes, name_key }
 import ./merges { fits, has_followed_merges, leads_to_standing, stands, still_lead_to_standing }
 import ./outcomes
 
-pub type Refusal = no_such_die | no_such_coin | die_in_use | not_mergeable | name_taken
+pub type Refusal =
+  | no_such_die
+  | no_such_coin
+  | die_in_use
+  | not_mergeable
+  | name_taken
+  | changed_elsewhere
 
 pub type Collection {
   pub readonly series: Text,

@@ -3,10 +3,12 @@ import router
 import storage
 import extra/undo { History }
 import widgets/toasts
-import ../rules/changes { Change, apply }
+import ../rules/changes { Change, apply_as_seen }
 import ../rules/collection { Collection }
 import ../rules/ladders { arrange }
 import ../rules/sample { sample_collection }
+import ./hand
+import ./sheets
 import ./taps
 
 data Version { contents: Collection, made_by: Text }
@@ -16,11 +18,14 @@ live saved = storage.slot(
   sample_collection(),
   area: :unsent,
   shows_notice: false,
-  on.outside_change: forget_history(),
+  on.outside_change: catch_up(),
 )
 
 var history = History<Version>.new(max_steps: 100)
 var last_change = ""
+
+// What this tab was showing, for comparison when another tab saves.
+var last_seen = @saved.value
 
 pub live owned = @saved.value
 pub live arranged = arrange(@owned)
@@ -35,15 +40,18 @@ task guard_unsaved_changes {
   await router.ask_before_leaving("Leave, and lose the changes that couldn't be saved?")
 }
 
-pub fn make(change: Change) {
+// Pass `asked_about` if the change has waited for an answer about that collection.
+pub fn make(change: Change, asked_about: Collection? = none) {
+  seen = copy (asked_about else @owned)
   @saved.read_again()
   before = current_version()
-  summary = @saved.change(it => apply(edit it, change)) catch _ {
+  summary = @saved.change(it => apply_as_seen(edit it, seen, change)) catch _ {
     toasts.show("That can't be done, since the collection has changed.", kind: :error)
     return
   }
 
   if @owned == before.contents { return }
+  @last_seen = @owned
   @history.record(before)
   @last_change = summary
   announce(summary, :undo)
@@ -68,6 +76,7 @@ pub fn step(direction: Direction) {
 
   // After a failed save this tab is behind the others, and `set` would erase what they've saved.
   @saved.change(it => it = copy version.contents)
+  @last_seen = @owned
   match direction {
     :undo => announce("Undone: {@last_change}", :redo)
     :redo => announce(version.made_by, :undo)
@@ -88,8 +97,12 @@ action announce(summary: Text, offered: Direction) {
 
 pub fn hide_notice() { announce.stop() }
 
-// Undo would otherwise erase what another tab has saved.
-fn forget_history() {
+fn catch_up() {
+  // Undo would otherwise erase what another tab has saved.
   @history.clear()
   hide_notice()
+
+  hand.let_go_of_changed_dies(@last_seen)
+  sheets.close_if_changed(@last_seen)
+  @last_seen = @owned
 }

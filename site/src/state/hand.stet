@@ -1,7 +1,9 @@
 // The coin in the hand. It isn't saved, and is no part of the collection.
+import ../rules/collection { Collection }
 import ../rules/dies { Pick, Side }
 import ../rules/findings { examine }
 import ../rules/layout { lay_out, marker_id }
+import ../rules/recognition { recognizes_pick }
 import ../rules/trials { Trial }
 import ./cabinet
 import ./taps
@@ -36,6 +38,14 @@ pub fn dismiss() {
 
   @picks = Trial {}
   taps.settle()
+}
+
+pub fn let_go_of_changed_dies(seen: Collection) {
+  for side in Side.all {
+    if @picks.pick(side) is some(pick) and not recognizes_pick(seen, cabinet.owned, pick) {
+      @picks = @picks.picking(side, none)
+    }
+  }
 }
 
 pub fn keep() {

@@ -1,5 +1,7 @@
 // Which sheet is open over the diagram.
+import ../rules/collection { Collection }
 import ../rules/dies { DieId, Side }
+import ../rules/recognition { recognizes_coin, recognizes_die }
 import ./cabinet
 import ./hand
 import ./taps
@@ -35,6 +37,20 @@ task close_when_stale {
   run while @is_stale
 
   close()
+}
+
+// It can also put something else under that thing's number.
+pub fn close_if_changed(seen: Collection) {
+  is_recognized = match @requested {
+    some(:die(_, id) | :rename(_, id) | :find_twin(_, id)) =>
+      recognizes_die(seen, cabinet.owned, id)
+    some(:merge(_, first, second)) =>
+      [first, second].all(id => recognizes_die(seen, cabinet.owned, id))
+    some(:coin(number)) => recognizes_coin(seen, cabinet.owned, number)
+    else => true
+  }
+
+  if not is_recognized { close() }
 }
 
 pub fn open(sheet: Sheet) {

@@ -56,7 +56,8 @@ pub view Backup() {
 }
 
 fn replace_collection(take other: Collection) {
-  leaving = "{cabinet.owned.series}, with {cabinet.owned.coins.size.with_noun("coin", "coins")}"
+  asked_about = copy cabinet.owned
+  leaving = "{asked_about.series}, with {asked_about.coins.size.with_noun("coin", "coins")}"
   taps.settle()
   is_sure = await dialog.confirm(
     "Replace your collection?",
@@ -69,5 +70,5 @@ fn replace_collection(take other: Collection) {
   if not is_sure { return }
   hand.dismiss()
   sheets.close()
-  cabinet.make(:replace(other))
+  cabinet.make(:replace(other), asked_about: asked_about)
 }

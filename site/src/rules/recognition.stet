@@ -1,0 +1,26 @@
+// A number can come to mean another die or coin, if another tab restores a backup, starts a series
+// or undoes a coin. These compare what was seen under a number with what's there now.
+import ./collection { Collection }
+import ./dies { DieId, Pick }
+
+pub fn recognizes_die(seen: Collection, now: Collection, id: DieId) -> Bool {
+  was = seen.dies.get(id) else return false
+  die = now.dies.get(id) else return false
+  seen.series == now.series and was.side == die.side and was.telltale == die.telltale
+}
+
+// A fresh die has no number yet.
+pub fn recognizes_pick(seen: Collection, now: Collection, pick: Pick) -> Bool {
+  :known(id) = pick else return true
+  recognizes_die(seen, now, id)
+}
+
+pub fn recognizes_coin(seen: Collection, now: Collection, number: Int) -> Bool {
+  was = seen.coins.first_where(it => it.number == number) else return false
+  coin = now.coins.first_where(it => it.number == number) else return false
+  (front, back) = (coin.front.original(), coin.back.original())
+  was.note == coin.note
+    and (was.front.original(), was.back.original()) == (front, back)
+    and recognizes_die(seen, now, front)
+    and recognizes_die(seen, now, back)
+}
