@@ -4,7 +4,7 @@ import test_tabs { BrowserTab, css, open_tab, wait }
 import ./helpers { add_die, begin_merge, open_die, press, totals, try_pair }
 import ./rules/changes { Change, apply }
 import ./rules/collection { Collection }
-import ./rules/dies { DieId }
+import ./rules/dies { DieId, Telltale }
 import ./rules/sample { sample_collection }
 
 with test_tabs
@@ -172,4 +172,19 @@ test "any change to a coin or a die goes ahead if another tab has changed someth
     press(tab, [button])
     expect saved_text(tab) != before
   }
+}
+
+test "a refused coin or name leaves what was sketched, to try again" {
+  tab = open_tab("/")
+  add_die(tab, "back", "Halo")
+  press(tab, ["Front: Long curl"])
+  change_unheard(tab, :merge(gone: long_curl, kept: cracked_crown))
+  press(tab, ["Keep coin"])
+  expect tab.is_visible("Edit Halo") and tab.is_visible("Now tap its front die.")
+
+  press(tab, ["Front: Ring nose", "Edit Ring nose", "Rename"])
+  tab.type("Name", "Squint")
+  change_unheard(tab, :rename(cracked_crown, Telltale { name: "Squint" }))
+  press(tab, ["Save"])
+  expect tab.value("Name") == "Squint"
 }
