@@ -40,21 +40,23 @@ task guard_unsaved_changes {
   await router.ask_before_leaving("Leave, and lose the changes that couldn't be saved?")
 }
 
-// Pass `asked_about` if the change has waited for an answer about that collection.
-pub fn make(change: Change, asked_about: Collection? = none) {
+// Returns false if the change is refused. Pass `asked_about` if the change has waited for an answer
+// about that collection.
+pub fn make(change: Change, asked_about: Collection? = none) -> Bool {
   seen = copy (asked_about else @owned)
   @saved.read_again()
   before = current_version()
   summary = @saved.change(it => apply_as_seen(edit it, seen, change)) catch _ {
     toasts.show("That can't be done, since the collection has changed.", kind: :error)
-    return
+    return false
   }
 
-  if @owned == before.contents { return }
+  if @owned == before.contents { return true }
   @last_seen = @owned
   @history.record(before)
   @last_change = summary
   announce(summary, :undo)
+  true
 }
 
 pub table Direction | label: Str {

@@ -59,12 +59,12 @@ pub view CoinSheet(number: Int) {
 
   fn save() {
     sheets.open(:coins)
-    cabinet.make(:write_note(number, @note.trim()))
+    _ = cabinet.make(:write_note(number, @note.trim()))
   }
 
   fn remove() {
     sheets.open(:coins)
-    cabinet.make(:remove_coin(number))
+    _ = cabinet.make(:remove_coin(number))
   }
 
   coin = @found else return

@@ -32,7 +32,7 @@ pub view FreshDie(side: Side, name: Str) {
 
 pub view RenameDie(side: Side, id: DieId) {
   fn rename(telltale: Telltale) {
-    cabinet.make(:rename(id, telltale))
+    _ = cabinet.make(:rename(id, telltale))
     hand.follow(marker_id(:known(id), side))
   }
 

@@ -57,6 +57,6 @@ view MergedDies(kept: DieId) {
 }
 
 fn make_and_close(change: Change) {
-  cabinet.make(change)
+  _ = cabinet.make(change)
   sheets.close()
 }

@@ -27,7 +27,7 @@ pub view ConfirmMerge(side: Side, first: DieId, second: DieId) {
 
   fn merge() {
     hand.choose(side, :known(@kept))
-    cabinet.make(:merge(gone: if @kept == first { second } else { first }, kept: @kept))
+    _ = cabinet.make(:merge(gone: if @kept == first { second } else { first }, kept: @kept))
     hand.follow(marker_id(:known(@kept), side))
     sheets.close()
   }

@@ -70,5 +70,5 @@ fn replace_collection(take other: Collection) {
   if not is_sure { return }
   hand.dismiss()
   sheets.close()
-  cabinet.make(:replace(other), asked_about: asked_about)
+  _ = cabinet.make(:replace(other), asked_about: asked_about)
 }
