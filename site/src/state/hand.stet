@@ -50,7 +50,7 @@ pub fn let_go_of_changed_dies(seen: Collection) {
 
 pub fn keep() {
   (front, back) = @trial.pair() else return
-  _ = cabinet.make(:keep(front, back))
+  if not cabinet.make(:keep(front, back)) { return }
   dismiss()
   if cabinet.owned.coins.last() is some(coin) { follow(marker_id(:known(coin.back.die), :back)) }
 }

@@ -15,6 +15,11 @@ fn sketch_of(telltale: Telltale) -> Sketch {
 }
 
 pub view FreshDie(side: Side, name: Str) {
+  fn choose(telltale: Telltale) {
+    hand.choose(side, :fresh(telltale))
+    sheets.close()
+  }
+
   start = if hand.trial.pick(side) is some(:fresh(telltale)) {
     sketch_of(telltale)
   } else {
@@ -26,14 +31,15 @@ pub view FreshDie(side: Side, name: Str) {
     button="Try this die"
     side={side}
     start={start}
-    on.save={hand.choose(side, :fresh(value))}
+    on.save={choose(value)}
   />
 }
 
 pub view RenameDie(side: Side, id: DieId) {
   fn rename(telltale: Telltale) {
-    _ = cabinet.make(:rename(id, telltale))
+    if not cabinet.make(:rename(id, telltale)) { return }
     hand.follow(marker_id(:known(id), side))
+    sheets.close()
   }
 
   <DieForm
@@ -67,7 +73,6 @@ view DieForm(
     }
 
     on.save(Telltale { name, flaw: @sketch.flaw, spot: @sketch.spot })
-    sheets.close()
   }
 
   <form on.submit={save()} on.input={@problem = none}>

@@ -68,7 +68,7 @@ fn replace_collection(take other: Collection) {
   )
   taps.settle()
   if not is_sure { return }
+  if not cabinet.make(:replace(other), asked_about: asked_about) { return }
   hand.dismiss()
   sheets.close()
-  _ = cabinet.make(:replace(other), asked_about: asked_about)
 }
