@@ -167,3 +167,20 @@ test "a coin's sheet closes if another tab restores a backup with another coin o
   press(second, ["Replace it"])
   expect not first.is_visible("Remove this coin")
 }
+
+test "a collection that can't be read can be saved to a file, before and after the next save" {
+  tab = open_tab("/")
+  tab.store(:unsent, "collection", "torn")
+  press(tab, ["More", "Back up or restore"])
+  expect not tab.is_visible("Save a backup")
+  press(tab, ["Save unreadable collection 1", "Done"])
+  try_pair(tab, "Ring nose", "Low moon")
+  press(tab, ["Keep coin"])
+
+  tab.store(:unsent, "collection", "burnt")
+  try_pair(tab, "Ring nose", "Low moon")
+  press(tab, ["Keep coin", "More", "Back up or restore"])
+  expect tab.is_visible("Save a backup")
+  press(tab, ["Save unreadable collection 1", "Save unreadable collection 2"])
+  expect tab.downloads().map(file => file.text()) == ["torn", "torn", "burnt"]
+}
