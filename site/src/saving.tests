@@ -173,7 +173,7 @@ test "a collection that can't be read can be saved to a file, before and after t
   tab.store(:unsent, "collection", "torn")
   press(tab, ["More", "Back up or restore"])
   expect not tab.is_visible("Save a backup")
-  press(tab, ["Save unreadable collection 1", "Done"])
+  press(tab, ["Save unread copy 1", "Done"])
   try_pair(tab, "Ring nose", "Low moon")
   press(tab, ["Keep coin"])
 
@@ -181,6 +181,15 @@ test "a collection that can't be read can be saved to a file, before and after t
   try_pair(tab, "Ring nose", "Low moon")
   press(tab, ["Keep coin", "More", "Back up or restore"])
   expect tab.is_visible("Save a backup")
-  press(tab, ["Save unreadable collection 1", "Save unreadable collection 2"])
+  press(tab, ["Save unread copy 1", "Save unread copy 2"])
   expect tab.downloads().map(file => file.text()) == ["torn", "torn", "burnt"]
+}
+
+test "a coin that couldn't be saved can be backed up, even if what's saved can't be read" {
+  tab = open_tab("/")
+  if each(false, true) { tab.store(:unsent, "collection", "torn") }
+  tab.set_storage_full(true)
+  try_pair(tab, "Ring nose", "Low moon")
+  press(tab, ["Keep coin", "More", "Back up or restore", "Save a backup"])
+  expect json.decode<Collection>(tab.downloads()[0].text()).coins.size == 13
 }

@@ -34,6 +34,13 @@ pub live has_failed_to_save = @saved.has_failed
 pub live can_undo = @history.can_undo()
 pub live can_redo = @history.can_redo()
 
+// The slot leaves a text that it can't read in place until the next save, and then sets it aside.
+pub fn find_unread_texts() -> List<Text> {
+  var keys = Storage.keys(:unsent).filter(key => key.starts_with("collection.unread"))
+  if @is_unreadable { keys.push("collection") }
+  keys.filter_map(key => Storage.get(:unsent, key))
+}
+
 task guard_unsaved_changes {
   run while @has_failed_to_save
 

@@ -42,17 +42,36 @@ pub view Backup() {
     <p>
       "Your collection is kept only in this browser. A backup file guards it, or carries it to another device."
     </p>
-    <button on.click={Files.download(File([json.encode(cabinet.owned)], "die-links.json"))}>
-      <Icon name={icons.download}/>"Save a backup"
-    </button>
+    // The untouched sample mustn't pass for a backup of a collection that couldn't be read.
+    if cabinet.has_failed_to_save or not cabinet.is_unreadable {
+      <button on.click={Files.download(File([json.encode(cabinet.owned)], "die-links.json"))}>
+        <Icon name={icons.download}/>"Save a backup"
+      </button>
+    }
     <uploads.FileButton multiple={false} on.files={for file in value { restore(file) }}>
       <Icon name={icons.upload}/>"Restore a backup"
     </uploads.FileButton>
     if @is_refused {
       <p class="problem" role="alert">"That isn't a sound backup, so nothing was changed."</p>
     }
+    <UnreadCollections/>
   </SheetBody>
   <div class="pair"><button class="primary" on.click={sheets.close()}>"Done"</button></div>
+}
+
+view UnreadCollections() {
+  var texts = cabinet.find_unread_texts()
+
+  if @texts.is_empty() { return }
+
+  <p>
+    "What this page couldn't read is still here. As a file, it may be mended and then restored."
+  </p>
+  for at, text in @texts key at {
+    <button on.click={Files.download(File([text], "die-links-unreadable-{at + 1}.json"))}>
+      <Icon name={icons.download}/>"Save unread copy {at + 1}"
+    </button>
+  }
 }
 
 fn replace_collection(take other: Collection) {
