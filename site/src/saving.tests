@@ -193,3 +193,10 @@ test "a coin that couldn't be saved can be backed up, even if what's saved can't
   press(tab, ["Keep coin", "More", "Back up or restore", "Save a backup"])
   expect json.decode<Collection>(tab.downloads()[0].text()).coins.size == 13
 }
+
+test "a backup that has no number left for another coin is refused" {
+  tab = open_tab("/")
+  sound = json.encode(sample_collection())
+  restore(tab, sound.replace(`"next_coin":13`, "\"next_coin\":{Int.max_value()}"))
+  expect tab.is_visible("That isn't a sound backup, so nothing was changed.")
+}
