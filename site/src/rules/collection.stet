@@ -50,6 +50,8 @@ pub fn Collection.new(series: Str) -> Collection {
   Collection { series, dies: Map(), coins: [], next_coin: 1, next_die: 1 }
 }
 
+pub fn read_backup(text: Str) -> Collection? { json.try_decode<Collection>(text) }
+
 pub fn Collection.has_standing(self, id: DieId, side: Side) -> Bool { stands(@dies, id, side) }
 
 // A fresh die's name was free when it was sketched, but another tab may have taken it since.

@@ -168,3 +168,17 @@ test "saved text opens only if each merged die leads to a standing one of its si
   expect not opens_with_merges(["8"])
   expect not opens_with_merges(["2", "9"])
 }
+
+test "any backup that opens has numbers for more coins and dies" {
+  spare = each(0, 1, 100)
+  counter = each(`"next_coin":4`, `"next_die":5`)
+  number = each(1_000_000, Int.max_value()) - spare
+  found = read_backup(first_release_text.replace(counter, "{counter.cut(':').0}:{number}"))
+  expect number > 1_000_000 or found is not none
+
+  var collection = found else return
+  for at in 0..=spare {
+    pick = Pick.fresh(Telltale { name: dies.Name.of("Die {at}") else panic("that name is short") })
+    expect collection.keep(pick, :known(cross)) succeeds
+  }
+}

@@ -4,7 +4,7 @@ import icons { Icon }
 import json
 import uploads
 import widgets/dialog
-import ../rules/collection { Collection }
+import ../rules/collection { Collection, read_backup }
 import ../state/cabinet
 import ../state/hand
 import ../state/sheets
@@ -33,7 +33,7 @@ pub view Backup() {
     skip if running
 
     text = await Files.read_text(file)
-    found = json.try_decode<Collection>(text else "")
+    found = read_backup(text else "")
     @is_refused = found is none
     if found is some(restored) { await replace_collection(restored) }
   }
