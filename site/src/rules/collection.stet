@@ -50,7 +50,11 @@ pub fn Collection.new(series: Str) -> Collection {
   Collection { series, dies: Map(), coins: [], next_coin: 1, next_die: 1 }
 }
 
-pub fn read_backup(text: Str) -> Collection? { json.try_decode<Collection>(text) }
+// Only editing by hand can use up half of all numbers, and keeping coins could then overflow.
+pub fn read_backup(text: Str) -> Collection? {
+  found = try json.try_decode<Collection>(text)
+  if max(found.next_coin, found.next_die) > Int.max_value() / 2 { none } else { found }
+}
 
 pub fn Collection.has_standing(self, id: DieId, side: Side) -> Bool { stands(@dies, id, side) }
 
