@@ -52,8 +52,8 @@ test "any names that are accepted show whole, on any screen" {
   }
 
   tab = open_phone()
-  try_pair(tab, "Cracked crown", "Rim crack")
   tab.store(:unsent, "collection", json.encode(owned))
+  try_pair(tab, owned.name(owned.coins[0].front.die), owned.name(owned.coins[5].back.die))
   for (width, height) in screens {
     tab.resize(width, height)
     expect_whole_names(tab)

@@ -82,8 +82,8 @@ test "any notes show whole and oldest first, or else none does until a tap" {
   var owned = sample_with(notes)
   owned.rename(owned.coins[0].front.die, Telltale { name: "WWWWWWWWWWWWWWWWWWWWWWWWWWWW" })
   tab = open_phone()
-  try_pair(tab, "Cracked crown", "Broken arm")
   tab.store(:unsent, "collection", json.encode(owned))
+  try_pair(tab, owned.name(owned.coins[0].front.die), "Broken arm")
 
   opening = "Duplicate | You own {expected.size} of this pair"
   for (width, height) in screens {
