@@ -1,7 +1,9 @@
+import json
 import test_tabs { css, open_tab }
 import ./helpers {
-  drawn_lines, press, sample_lines, sample_totals, text_of, totals, try_pair, verdict,
+  add_die, drawn_lines, press, sample_lines, sample_totals, text_of, totals, try_pair, verdict,
 }
+import ./rules/sample { sample_collection }
 
 with test_tabs
 
@@ -55,4 +57,33 @@ test "two tabs each keep a coin, and neither can undo the other's" {
   expect second.is_visible("Undo") and not first.is_visible("Undo")
   first.click("More")
   expect first.is_disabled("Undo last change")
+}
+
+fn sample_with_used_up(counter: Str) -> Text {
+  json.encode(sample_collection()).replace(counter, "{counter.cut(':').0}:9223372036854775807")
+}
+
+test "a coin is refused if no number is left for it, and its trial stays" {
+  tab = open_tab("/")
+  saved = sample_with_used_up(`"next_coin":13`)
+  tab.store(:unsent, "collection", saved)
+  try_pair(tab, "Ring nose", "Low moon")
+  press(tab, ["Keep coin"])
+  expect tab.is_visible("No number is left for another coin.")
+  expect text_of(tab, ".verdict h2") == "Bridge!" and totals(tab) == sample_totals
+  expect tab.stored(:unsent, "collection") == saved
+}
+
+test "with no number left for a die, only a coin with a sketched one is refused" {
+  tab = open_tab("/")
+  saved = sample_with_used_up(`"next_die":15`)
+  tab.store(:unsent, "collection", saved)
+  add_die(tab, "front", "Squint")
+  press(tab, ["Back: Low moon", "Keep coin"])
+  expect tab.is_visible("No number is left for a new die.")
+  expect drawn_lines(tab, ".trial-line") == ["Squint + Low moon"]
+  expect tab.stored(:unsent, "collection") == saved
+
+  press(tab, ["Front: Ring nose", "Keep coin"])
+  expect totals(tab) == "13 coins · 14 dies · 2 chains"
 }
