@@ -108,6 +108,9 @@ pub fn apply_as_seen(edit owned: Collection, seen: Collection, change: Change) -
   claim if fails { identical(owned, old owned) }
   claim change is :replace(_) or adds_no_namesakes(old owned.dies, owned.dies)
 
+  // No change crashes, whatever collection was saved.
+  claim never panics
+
   // If no other tab has saved, nothing more is refused.
   claim if identical(seen, old owned) { succeeds == is_allowed(old owned, change) }
 
