@@ -18,8 +18,7 @@ pub type Change =
 
 spec fn is_allowed(owned: Collection, change: Change) -> Bool {
   match change {
-    :keep(front, back) =>
-      outcomes.may_pick(owned, front, :front) and outcomes.may_pick(owned, back, :back)
+    :keep(front, back) => outcomes.may_keep(owned, front, back)
     :rename(id, telltale) => outcomes.may_rename(owned, id, telltale)
     :merge(gone, kept) => outcomes.may_merge(owned, gone, kept)
     :unmerge(id) => outcomes.may_unmerge(owned, id)

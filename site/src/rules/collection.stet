@@ -11,6 +11,8 @@ pub type Refusal =
   | die_in_use
   | not_mergeable
   | name_taken
+  | no_coin_number
+  | no_die_number
   | changed_elsewhere
 
 pub type Collection {
@@ -50,10 +52,15 @@ pub fn Collection.new(series: Str) -> Collection {
   Collection { series, dies: Map(), coins: [], next_coin: 1, next_die: 1 }
 }
 
-// Only editing by hand can use up half of all numbers, and keeping coins could then overflow.
+// Only editing by hand can use up half of all numbers, and coins could then run out of them.
 pub fn read_backup(text: Str) -> Collection? {
   found = try json.try_decode<Collection>(text)
   if max(found.next_coin, found.next_die) > Int.max_value() / 2 { none } else { found }
+}
+
+// Each counter stays above the numbers that it has given out, so it never gives out the largest.
+pub spec fn Collection.has_numbers_for(self, coin_count: Int, die_count: Int) -> Bool {
+  @next_coin + coin_count <= Int.max_value() and @next_die + die_count <= Int.max_value()
 }
 
 pub fn Collection.has_standing(self, id: DieId, side: Side) -> Bool { stands(@dies, id, side) }
@@ -82,7 +89,7 @@ pub fn Collection.name(self, id: DieId) -> Str { @dies[id].telltale.name }
 
 // Adds a coin, along with whichever of its dies are fresh.
 pub fn Collection.keep(edit self, front: Pick, back: Pick) -> Coin {
-  claim succeeds == (old @accepts(front, :front) and old @accepts(back, :back))
+  claim succeeds == outcomes.may_keep(old self, front, back)
   claim if fails { identical(self, old self) } else { @coins == old @coins + [result] }
   claim if succeeds and front is :known(id) { result.front.die == id }
   claim if succeeds and back is :known(id) { result.back.die == id }
@@ -101,6 +108,10 @@ pub fn Collection.keep(edit self, front: Pick, back: Pick) -> Coin {
   }
 
   if not (@accepts(front, :front) and @accepts(back, :back)) { fail Refusal.no_such_die }
+  if @next_coin == Int.max_value() { fail Refusal.no_coin_number }
+  fresh_count = [front, back].count(pick => pick is :fresh(_))
+  if @next_die > Int.max_value() - fresh_count { fail Refusal.no_die_number }
+
   front_die = @admit(front, :front)
   back_die = @admit(back, :back)
   coin = Coin { number: @next_coin, front: Face { die: front_die }, back: Face { die: back_die } }

@@ -182,3 +182,13 @@ test "any backup that opens has numbers for more coins and dies" {
     expect collection.keep(pick, :known(cross)) succeeds
   }
 }
+
+test "the last numbers are given out, and a coin that needs more leaves nothing behind" {
+  last = Int.max_value() - 1
+  before = Collection { ..two_coins(), next_coin: last, next_die: last }
+  var collection = copy before
+  expect collection.keep(fresh("Eye"), fresh("Halo")) fails Refusal.no_die_number
+  expect collection == before
+  expect collection.keep(:known(crown), fresh("Halo")).number == last
+  expect collection.keep(:known(crown), :known(cross)) fails Refusal.no_coin_number
+}

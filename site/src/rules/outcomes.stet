@@ -4,11 +4,21 @@ import ./coins { Coin, Face, has_returned, is_same_coin }
 import ./collection { Collection }
 import ./dies { Die, DieId, Pick, Side, Telltale }
 
-pub spec fn may_pick(owned: Collection, pick: Pick, side: Side) -> Bool {
+spec fn may_pick(owned: Collection, pick: Pick, side: Side) -> Bool {
   match pick {
     :known(id) => owned.dies.get(id) is some(die) and die.side == side and die.merged_into is none
     :fresh(telltale) => every _, die in owned.dies { not die.is_called(telltale.name, side) }
   }
+}
+
+pub spec fn may_keep(owned: Collection, front: Pick, back: Pick) -> Bool {
+  may_pick(owned, front, :front)
+    and may_pick(owned, back, :back)
+    and owned.has_numbers_for(1, numbers_needed(front) + numbers_needed(back))
+}
+
+spec fn numbers_needed(pick: Pick) -> Int {
+  if pick is :known(_) { 0 } else { 1 }
 }
 
 pub spec fn keeps(before: Collection, after: Collection, front: Pick, back: Pick) -> Bool {

@@ -4,7 +4,7 @@ import storage
 import extra/undo { History }
 import widgets/toasts
 import ../rules/changes { Change, apply_as_seen }
-import ../rules/collection { Collection }
+import ../rules/collection { Collection, Refusal }
 import ../rules/ladders { arrange }
 import ../rules/sample { sample_collection }
 import ./hand
@@ -53,8 +53,8 @@ pub fn make(change: Change, asked_about: Collection? = none) -> Bool {
   seen = copy (asked_about else @owned)
   @saved.read_again()
   before = current_version()
-  summary = @saved.change(it => apply_as_seen(edit it, seen, change)) catch _ {
-    toasts.show("That can't be done, since the collection has changed.", kind: :error)
+  summary = @saved.change(it => apply_as_seen(edit it, seen, change)) catch refusal {
+    toasts.show(explain(refusal), kind: :error)
     return false
   }
 
@@ -64,6 +64,13 @@ pub fn make(change: Change, asked_about: Collection? = none) -> Bool {
   @last_change = summary
   announce(summary, :undo)
   true
+}
+
+// The page doesn't offer a change that's refused for any other reason, unless it's out of date.
+table explain(refusal: Refusal) -> Str {
+  :no_coin_number => "No number is left for another coin."
+  :no_die_number  => "No number is left for a new die."
+  else            => "That can't be done, since the collection has changed."
 }
 
 pub table Direction | label: Str {
