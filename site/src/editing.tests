@@ -79,3 +79,23 @@ test "after a reload, a pick and its sheet outlast another tab's change to a dif
   rename_die(second, "Front", "Long curl", "Long lock")
   expect first.is_visible("Rename") and text_of(first, ".slot bdi") == "Squint"
 }
+
+test "a picked die is let go if another tab changes only its flaw, or only its spot" {
+  (first, second) = (open_tab("/"), open_tab("/"))
+  press(first, ["Front: Ring nose"])
+  expect text_of(first, ".marker[aria-pressed=true]") == "Ring nose"
+  open_die(second, "Front", "Ring nose")
+  press(second, ["Rename", each("Crescent", "Top left"), "Save"])
+  expect first.is_visible("Front: Ring nose") and text_of(first, ".marker[aria-pressed=true]") == ""
+}
+
+test "a coin's sheet closes if another tab renames either of its dies, and its note stays" {
+  (first, second) = (open_tab("/"), open_tab("/"))
+  press(first, ["My coins", "Edit coin 1"])
+  first.type("Note", "Sold")
+  (side, name) = each(("Back", "Broken arm"), ("Front", "Cracked crown"))
+  rename_die(second, side, name, "Bent arm")
+  expect first.count(css("dialog")) == 0
+  press(first, ["My coins", "Edit coin 1"])
+  expect first.value("Note") == "Grandad's, worn smooth"
+}

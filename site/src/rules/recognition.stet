@@ -4,6 +4,11 @@ import ./collection { Collection }
 import ./dies { DieId, Pick }
 
 pub fn recognizes_die(seen: Collection, now: Collection, id: DieId) -> Bool {
+  // A die is never taken for one with another name, flaw or spot.
+  claim if result {
+    seen.dies.has(id) and now.dies.get(id)?.telltale == seen.dies[id].telltale
+  }
+
   was = seen.dies.get(id) else return false
   die = now.dies.get(id) else return false
   seen.series == now.series and was.side == die.side and was.telltale == die.telltale
@@ -16,6 +21,15 @@ pub fn recognizes_pick(seen: Collection, now: Collection, pick: Pick) -> Bool {
 }
 
 pub fn recognizes_coin(seen: Collection, now: Collection, number: Int) -> Bool {
+  // A coin is never recognized once either of its dies has changed.
+  claim if result {
+    any shown in seen.coins {
+      shown.number == number
+        and recognizes_die(seen, now, shown.front.original())
+        and recognizes_die(seen, now, shown.back.original())
+    }
+  }
+
   was = seen.coins.first_where(it => it.number == number) else return false
   coin = now.coins.first_where(it => it.number == number) else return false
   (front, back) = (coin.front.original(), coin.back.original())
