@@ -99,3 +99,15 @@ test "a coin's sheet closes if another tab renames either of its dies, and its n
   press(first, ["My coins", "Edit coin 1"])
   expect first.value("Note") == "Grandad's, worn smooth"
 }
+
+test "a coin's sheet closes if another tab renames the die that a merge has moved it to" {
+  (first, second) = (open_tab("/"), open_tab("/"))
+  (side, gone, kept) =
+    each(("Back", "Broken arm", "Low moon"), ("Front", "Cracked crown", "Long curl"))
+  begin_merge(second, side, gone, kept)
+  press(second, ["Merge dies"])
+  press(first, ["My coins", "Edit coin 1"])
+  expect first.has_text(css("dialog"), kept)
+  rename_die(second, side, kept, "Bent arm")
+  expect first.count(css("dialog")) == 0
+}
