@@ -21,12 +21,13 @@ pub fn recognizes_pick(seen: Collection, now: Collection, pick: Pick) -> Bool {
 }
 
 pub fn recognizes_coin(seen: Collection, now: Collection, number: Int) -> Bool {
-  // A coin is never recognized once either of its dies has changed.
+  // A coin is never recognized once a die has changed that it was shown with, or that it began on.
   claim if result {
     any shown in seen.coins {
       shown.number == number
-        and recognizes_die(seen, now, shown.front.original())
-        and recognizes_die(seen, now, shown.back.original())
+        and (every face in [shown.front, shown.back] {
+          recognizes_die(seen, now, face.die) and recognizes_die(seen, now, face.original())
+        })
     }
   }
 
