@@ -38,4 +38,6 @@ pub fn recognizes_coin(seen: Collection, now: Collection, number: Int) -> Bool {
     and (was.front.original(), was.back.original()) == (front, back)
     and recognizes_die(seen, now, front)
     and recognizes_die(seen, now, back)
+    and recognizes_die(seen, now, was.front.die)
+    and recognizes_die(seen, now, was.back.die)
 }
