@@ -1,19 +1,8 @@
 // A thumb often taps twice, and its second tap lands on whatever the first has put there.
-import test_tabs { BrowserTab, css, wait }
-import ./helpers { open_phone, press, sample_totals, totals }
+import test_tabs { css, wait }
+import ./helpers { open_phone, press, sample_totals, tap, totals }
 
 with test_tabs
-
-fn tap(tab: BrowserTab, target: Str, times: Int) {
-  tab.hover(target)
-  for _ in 0..times {
-    tab.pointer_down()
-    tab.pointer_up()
-    wait(150ms)
-  }
-
-  wait(600ms)
-}
 
 test "a double tap on a coin's pencil opens that coin, and doesn't remove it" {
   set_time_limit(120s)

@@ -45,6 +45,17 @@ pub fn press(tab: BrowserTab, targets: [Str]) {
   }
 }
 
+pub fn tap(tab: BrowserTab, target: Str, times: Int) {
+  tab.hover(target)
+  for _ in 0..times {
+    tab.pointer_down()
+    tab.pointer_up()
+    wait(150ms)
+  }
+
+  wait(600ms)
+}
+
 pub fn try_pair(tab: BrowserTab, front: Str, back: Str) {
   press(tab, ["Front: {front}", "Back: {back}"])
 }
