@@ -16,6 +16,13 @@ claim never uses Storage.set except [cabinet.make, cabinet.step]
 // The whole collection is only replaced after a yes.
 claim before cabinet.make(change, _) { change is not :replace(_) or dialog.confirm returned true }
 
+// A coin is only removed after a yes to a question about that very coin.
+claim before cabinet.make(change, _) {
+  if change is :remove_coin(number) {
+    dialog.confirm(title: "Remove coin No. {number}?") returned true
+  }
+}
+
 // A fair in a field may have no signal.
 const config = site.Config {
   base: "./",

@@ -120,6 +120,11 @@ pub fn apply_as_seen(edit owned: Collection, seen: Collection, change: Change) -
     }
   }
 
+  // Nor is a coin removed if a merge has moved it since.
+  claim if succeeds and change is :remove_coin(number) {
+    any coin in old owned.coins { coin.number == number and seen.coins.has(coin) }
+  }
+
   if not means_the_same(seen, owned, change) { fail Refusal.changed_elsewhere }
   apply(edit owned, change)
 }
