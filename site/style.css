@@ -68,6 +68,9 @@ dialog .pair { flex: none; margin: 0 }
 .sheet-body [role="listbox"] { grid-auto-rows: max-content; gap: 0.5rem; height: 50dvh; max-height: none; padding: 0; border: none; border-radius: 0; box-shadow: none; overflow-y: auto }
 .sheet-body [role="option"] { height: auto; padding: 0.5rem; border: 2px solid var(--rule) }
 
+/* A question may quote a long note, which scrolls so that the answers stay on the screen. */
+dialog.confirm p { max-height: 40dvh; overflow-y: auto; overflow-wrap: anywhere }
+
 .entries { padding: 0; list-style: none }
 .entries li { display: flex; align-items: center; justify-content: space-between; gap: 0.75rem; margin: 0; padding-block: 0.5rem; border-top: 1px solid var(--rule) }
 .entries span, .die-summary { overflow-wrap: anywhere }

@@ -29,7 +29,7 @@ test "a note shows up when its coin is offered again, unless it was canceled" {
 
 test "removing a coin can break a chain in two, and Undo mends it" {
   tab = open_tab("/")
-  press(tab, ["My coins", "Edit coin 4", "Remove this coin"])
+  press(tab, ["My coins", "Edit coin 4", "Remove this coin", "Remove it"])
   expect totals(tab) == "11 coins · 14 dies · 4 chains"
   expect drawn_lines(tab) == sample_lines.filter(line => line != "Split chin + Low moon")
   press(tab, ["Undo"])
@@ -40,7 +40,9 @@ test "a die outlives its last coin, is no chain to bridge to, and can then be re
   tab = open_tab("/")
   open_die(tab, "Front", "Ring nose")
   expect not tab.is_visible("Remove this die")
-  press(tab, ["Done", "Dismiss", "My coins", "Edit coin 5", "Remove this coin", "Done"])
+  press(tab, [
+    "Done", "Dismiss", "My coins", "Edit coin 5", "Remove this coin", "Remove it", "Done",
+  ])
 
   expect text_of(tab, ".band.loose") == "No coin yet"
   try_pair(tab, "Ring nose", "Low moon")

@@ -43,9 +43,9 @@ fn taps_for(errand: Errand) -> List<Text> {
       "Dismiss",
     ]
     :remove_coin => [
-      "My coins", "Edit coin 12", "Cancel", "Edit coin 5", "Remove this coin", "Done",
-      "Close notice", "Front: Ring nose", "Edit Ring nose", "Remove this die", "More",
-      "Undo last change",
+      "My coins", "Edit coin 12", "Cancel", "Edit coin 5", "Remove this coin", "Leave it",
+      "Remove this coin", "Remove it", "Done", "Close notice", "Front: Ring nose", "Edit Ring nose",
+      "Remove this die", "More", "Undo last change",
     ]
     :start_series => ["More", "Start a new series", "Start", "Leave it", "Start", "Replace it"]
   }

@@ -1,7 +1,12 @@
 // Remove this coin asks first.
 import json
-import test_tabs { css, open_tab }
-import ./helpers { open_phone, press, sample_totals, tap, text_of, totals }
+import test_tabs { BrowserTab, css, open_tab, wait }
+import ./helpers {
+  expect_on_screen, expect_thumb_sized, open_phone, press, sample_totals, screens, tap, text_of,
+  totals,
+}
+import ./rules/changes { Change, apply }
+import ./rules/dies { DieId, Telltale }
 import ./rules/sample { sample_collection }
 
 with test_tabs
@@ -37,4 +42,77 @@ test "a double tap only asks, and the question goes if another tab changes the n
   expect first.count(css("dialog")) == 0
   press(first, ["My coins", "Edit coin 3"])
   expect first.value("Note") == "Keep"
+}
+
+test "a yes removes nothing if another tab has changed that coin in any way, heard or not" {
+  set_time_limit(120s)
+  (cracked_crown, broken_arm, long_curl, hollow_heart) = (DieId(1), DieId(2), DieId(3), DieId(4))
+  var elsewhere = sample_collection()
+  elsewhere.merge(broken_arm, hollow_heart)
+  tab = open_tab("/")
+  tab.store(:unsent, "collection", json.encode(elsewhere))
+  press(tab, ["My coins", "Edit coin 1", "Remove this coin"])
+  expect tab.has_text(css(question), "Cracked crown + Hollow heart")
+
+  change = each(
+    Change.write_note(1, "Keep"),
+    Change.rename(cracked_crown, Telltale { name: "Squint" }),
+    Change.rename(hollow_heart, Telltale { name: "Halo" }),
+    Change.merge(cracked_crown, long_curl),
+    Change.unmerge(broken_arm),
+  )
+  _ = apply(edit elsewhere, change)
+  tab.store(:unsent, "collection", json.encode(elsewhere), is_heard: each(true, false))
+  if tab.is_visible("Remove it") { press(tab, ["Remove it"]) }
+  expect tab.stored(:unsent, "collection") == json.encode(elsewhere)
+}
+
+test "Escape answers no, and a coin with no note is said to have none" {
+  tab = open_tab("/")
+  press(tab, ["My coins", "Edit coin 7"])
+  tab.type("Note", "Sold")
+  press(tab, ["Remove this coin"])
+  expect text_of(tab, question) == "Remove coin No. 7? | Long curl + Low moon, with no note."
+  tab.press("escape")
+  expect text_of(tab, question) == "" and tab.value("Note") == "Sold"
+  expect totals(tab) == sample_totals
+}
+
+fn ask_about_long_note() -> BrowserTab {
+  var owned = sample_collection()
+  owned.write_note(1, "W".repeat(600))
+  tab = open_phone(width: 360, height: 640)
+  tab.store(:unsent, "collection", json.encode(owned))
+  press(tab, ["My coins", "Edit coin 1", "Remove this coin"])
+  tab
+}
+
+test "a double tap doesn't answer, even where the yes comes up under the thumb" {
+  set_time_limit(120s)
+  tab = ask_about_long_note()
+  yes = tab.bounding_box("Remove it")
+  press(tab, ["Leave it"])
+  button = tab.bounding_box("Remove this coin")
+  tab.point_at("Remove this coin", yes.x + yes.width / 2.0 - button.x, 8.0)
+  for _ in 0..2 {
+    tab.pointer_down()
+    tab.pointer_up()
+    wait(300ms)
+  }
+
+  expect tab.is_visible("Remove coin No. 1?") and totals(tab) == sample_totals
+  tab.pointer_down()
+  tab.pointer_up()
+  expect totals(tab) == "11 coins · 14 dies · 3 chains"
+}
+
+test "the question and its buttons fit any screen, however long the note" {
+  set_time_limit(120s)
+  tab = ask_about_long_note()
+  for (width, height) in screens {
+    tab.resize(width, height)
+    expect not tab.overflows_horizontally(css("dialog.confirm, {question}"))
+    expect_on_screen(tab, "dialog.confirm :is(h2, button)")
+    expect_thumb_sized(tab, "dialog.confirm button")
+  }
 }

@@ -54,8 +54,8 @@ fn prepare(tab: BrowserTab, deed: Deed) -> Text {
       "Save"
     }
     :remove_coin => {
-      press(tab, ["Edit coin 13"])
-      "Remove this coin"
+      press(tab, ["Edit coin 13", "Remove this coin"])
+      "Remove it"
     }
     :remove_die => {
       press(tab, ["Done"])

@@ -3,7 +3,7 @@ import ./coins { Coin, is_same_coin }
 import ./collection { Collection, Refusal }
 import ./dies { DieId, Pick, Telltale, adds_no_namesakes }
 import ./outcomes
-import ./recognition { recognizes_coin, recognizes_die, recognizes_pick }
+import ./recognition { is_unmoved, recognizes_coin, recognizes_die, recognizes_pick }
 import ./verdicts { judge }
 
 pub type Change =
@@ -134,7 +134,8 @@ fn means_the_same(seen: Collection, now: Collection, change: Change) -> Bool {
     :keep(front, back) => recognizes_pick(seen, now, front) and recognizes_pick(seen, now, back)
     :merge(gone, kept) => recognizes_die(seen, now, gone) and recognizes_die(seen, now, kept)
     :rename(id, _) | :unmerge(id) | :remove_die(id) => recognizes_die(seen, now, id)
-    :write_note(number, _) | :remove_coin(number) => recognizes_coin(seen, now, number)
+    :write_note(number, _) => recognizes_coin(seen, now, number)
+    :remove_coin(number) => recognizes_coin(seen, now, number) and is_unmoved(seen, now, number)
     :replace(_) => seen == now
   }
 }

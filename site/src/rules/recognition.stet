@@ -41,3 +41,8 @@ pub fn recognizes_coin(seen: Collection, now: Collection, number: Int) -> Bool {
     and recognizes_die(seen, now, was.front.die)
     and recognizes_die(seen, now, was.back.die)
 }
+
+// A coin is still recognized when a merge moves it, though its dies then have other names.
+pub fn is_unmoved(seen: Collection, now: Collection, number: Int) -> Bool {
+  now.coins.any(coin => coin.number == number and seen.coins.has(coin))
+}

@@ -2,8 +2,10 @@
 import fields
 import icons { Icon }
 import extra/data_table
+import widgets/dialog
 import ../state/cabinet
 import ../state/sheets
+import ../state/taps
 import ./sheet_parts { DieSummary, SheetBody }
 
 pub data CoinRow { number: Int, front: Text, back: Text, note: Text }
@@ -56,15 +58,19 @@ pub view CoinList() {
 pub view CoinSheet(number: Int) {
   live found = cabinet.owned.coins.first_where(it => it.number == number)
   var note: Text = @found?.note else ""
+  var is_asking = false
 
   fn save() {
     sheets.open(:coins)
     _ = cabinet.make(:write_note(number, @note.trim()))
   }
 
-  fn remove() {
-    sheets.open(:coins)
-    _ = cabinet.make(:remove_coin(number))
+  // As a task, this takes its question with it if another tab's change closes the sheet.
+  task remove {
+    run while @is_asking
+
+    await ask_and_remove(number)
+    @is_asking = false
   }
 
   coin = @found else return
@@ -76,11 +82,29 @@ pub view CoinSheet(number: Int) {
       <label>
         "Note" <input autocomplete="off" placeholder="Condition, price, dealer" value={edit @note}/>
       </label>
-      <button type="button" class="danger" on.click={remove()}>"Remove this coin"</button>
+      <button type="button" class="danger" on.click={@is_asking = true}>"Remove this coin"</button>
     </SheetBody>
     <div class="pair">
       <button type="button" on.click={sheets.open(:coins)}>"Cancel"</button>
       <button class="primary">"Save"</button>
     </div>
   </form>
+}
+
+fn ask_and_remove(number: Int) {
+  asked_about = copy cabinet.owned
+  coin = asked_about.coins.first_where(it => it.number == number) else return
+  note = if coin.note.is_empty() { "no note" } else { "the note “{coin.note}”" }
+  taps.settle()
+  is_sure = await dialog.confirm(
+    "Remove coin No. {number}?",
+    detail: "{asked_about.name(coin.front.die)} + {asked_about.name(coin.back.die)}, with {note}.",
+    accept: "Remove it",
+    decline: "Leave it",
+    is_destructive: true,
+  )
+  taps.settle()
+  if not is_sure { return }
+  sheets.open(:coins)
+  _ = cabinet.make(:remove_coin(number), asked_about: asked_about)
 }
