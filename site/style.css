@@ -59,6 +59,10 @@ dialog[open]:not(.confirm) {
   background: white;
 }
 dialog > form { display: contents }
+
+/* A tap beside a sheet closes it, so a form that has been edited keeps such taps from reaching it. */
+dialog:has(> form.edited)::backdrop { pointer-events: none }
+
 dialog .pair { flex: none; margin: 0 }
 .sheet-body { display: flex; flex-direction: column; gap: 0.875rem; padding: 1.25rem 1rem 1rem; overflow-y: auto; overflow-wrap: break-word }
 .sheet-body > * { flex: none; margin: 0 }

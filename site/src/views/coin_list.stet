@@ -75,7 +75,7 @@ pub view CoinSheet(number: Int) {
 
   coin = @found else return
 
-  <form on.submit={save()}>
+  <form class.edited={@note != coin.note} on.submit={save()}>
     <SheetBody title="Coin No. {number}">
       <DieSummary id={coin.front.die}/>
       <DieSummary id={coin.back.die}/>

@@ -60,6 +60,8 @@ view DieForm(
   renamed: DieId? = none,
   on.save: Telltale,
 ) {
+  // `start` itself changes if another tab takes a sketched die's name.
+  var opened_with = start
   var sketch = start
   var problem: Text? = none
   live suggestion = suggest_name(@sketch.flaw, @sketch.spot, cabinet.owned, side, renamed: renamed)
@@ -75,7 +77,7 @@ view DieForm(
     on.save(Telltale { name, flaw: @sketch.flaw, spot: @sketch.spot })
   }
 
-  <form on.submit={save()} on.input={@problem = none}>
+  <form class.edited={@sketch != @opened_with} on.submit={save()} on.input={@problem = none}>
     <SheetBody title={title}>
       <label>
         "Name"
