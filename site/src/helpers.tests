@@ -22,15 +22,20 @@ pub fn text_of(tab: BrowserTab, selector: Str) -> Text { tab.texts(css(selector)
 
 pub fn totals(tab: BrowserTab) -> Text { text_of(tab, ".totals") }
 
-// Follows each drawn line to the markers that are level with its two ends.
 pub fn drawn_lines(tab: BrowserTab, selector: Str = ".line") -> List<Text> {
-  found = List.filled_by(tab.count(css(selector)), at => {
-    path = tab.attribute(css("{selector}:nth-of-type({at + 1})"), "d") else panic("it has no path")
-    words = path.words().list()
-    "{name_at(tab, "front", words[2])} + {name_at(tab, "back", words[words.size - 1])}"
-  })
+  drawn_paths(tab, selector).map(path => pair_at_ends(tab, path)).sorted()
+}
 
-  found.sorted()
+pub fn drawn_paths(tab: BrowserTab, selector: Str) -> List<Text> {
+  List.filled_by(tab.count(css(selector)), at => {
+    tab.attribute(css("{selector}:nth-of-type({at + 1})"), "d") else panic("it has no path")
+  })
+}
+
+// Follows a drawn line to the markers that are level with its two ends.
+pub fn pair_at_ends(tab: BrowserTab, path: Str) -> Text {
+  words = path.words().list()
+  "{name_at(tab, "front", words[2])} + {name_at(tab, "back", words[words.size - 1])}"
 }
 
 fn name_at(tab: BrowserTab, side: Str, top: Str) -> Text {
