@@ -1,7 +1,10 @@
 // Each count shows on its own line. These need real layout, and so they run in Chromium.
 import json
+import random
 import test_tabs { BoundingBox, BrowserTab, css }
-import ./helpers { drawn_paths, open_phone, pair_at_ends, text_of, try_pair }
+import ./helpers {
+  draw_text, drawn_paths, open_phone, pair_at_ends, screens, seed_count, text_of, try_pair,
+}
 import ./rules/collection { Collection }
 import ./rules/dies { Name, Pick, Telltale }
 
@@ -102,4 +105,44 @@ test "a trial's tag doesn't hide the count of a line that it crosses" {
   expect text_of(tab, ".verdict h2") == "New pairing"
   expect text_of(tab, ".trial-tag") == "New" and text_of(tab, ".count") == "×3"
   expect_plain_tags(tab, crossed[..3])
+}
+
+test "in any diagram, with any trial and on any screen, each tag is plain to read" {
+  set_time_limit(300s)
+  seed = each(0..seed_count)
+  var rng = random.new(seed)
+  names = List.filled_by(
+    2 + seed,
+    at => "{at}{draw_text(seed + at, seed * 6)}{at}".words().list().join(" "),
+  )
+  holdings = List.filled_by(5 + 2 * seed, _ => {
+    (names[rng.below(names.size)], names[rng.below(names.size)], 2 + rng.below(12))
+  })
+
+  tab = open_phone()
+  store(tab, holdings)
+  for has_trial in [false, true] {
+    if has_trial { try_pair(tab, holdings[0].0, holdings[seed].1) }
+    for (width, height) in screens {
+      tab.resize(width, height)
+      expect tab.count(css(".count")) > 0 and tab.is_visible(css(".trial-tag")) == has_trial
+      expect_plain_tags(tab, holdings)
+    }
+  }
+}
+
+test "two fronts by two backs show every count, however long the counts and the names" {
+  set_time_limit(300s)
+
+  // The last sign is so wide that its names take more lines than any letters could.
+  stem = each("W", "W".repeat(27), "‱‱‱‱ ".repeat(5) + "‱‱")
+  (first, second) = ("{stem}1", "{stem}2")
+  holdings = [(first, first, 10), (second, second, 2), (first, second, 1000), (second, first, 100)]
+  tab = open_phone()
+  store(tab, holdings)
+  for (width, height) in screens {
+    tab.resize(width, height)
+    expect text_of(tab, ".count") == "×10 | ×2 | ×1000 | ×100"
+    expect_plain_tags(tab, holdings)
+  }
 }
