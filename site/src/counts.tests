@@ -146,3 +146,22 @@ test "two fronts by two backs show every count, however long the counts and the 
     expect_plain_tags(tab, holdings)
   }
 }
+
+test "the counts that sit beside a die stay off the tallest names" {
+  set_time_limit(120s)
+  tall = "‱‱‱‱ ".repeat(5) + "‱‱"
+  holdings: List<Holding> = List.filled_by(7, at => (tall, "{tall}{at}", at + 2))
+  tab = open_phone(width: each(360, 320, 280))
+  store(tab, holdings)
+  expect tab.count(css(".count")) == 7
+  expect_plain_tags(tab, holdings)
+}
+
+test "a crowded chain leaves out some counts, and keeps their lines thick" {
+  set_time_limit(120s)
+  holdings: List<Holding> = List.filled_by(9, at => ("Die {at % 3}", "Die {at / 3}", at + 2))
+  tab = open_phone(width: 360, height: 640)
+  store(tab, holdings)
+  expect tab.count(css(".count")) == 2 and tab.count(css(".line.several")) == 9
+  expect_plain_tags(tab, holdings)
+}

@@ -1,20 +1,5 @@
-import ./dies { Name, Telltale }
+import ./helpers { Label, collect }
 import ./sample { sample_collection }
-
-type Label = Int where 1 <= it <= 7
-
-// Fronts and backs are labeled separately, so (1, 1) is a coin from two dies.
-fn collect(pairs: [(Label, Label)]) -> Collection {
-  var made = Collection("Test"), fronts = Map<Int, Pick>(), backs = Map<Int, Pick>()
-  for at, (front, back) in pairs {
-    fresh = Pick.fresh(Telltale { name: Name.of("Die {at}") else panic("that name is short") })
-    coin = made.keep(fronts.get(front) else fresh, backs.get(back) else fresh)
-    fronts[front] = :known(coin.front.die)
-    backs[back] = :known(coin.back.die)
-  }
-
-  made
-}
 
 fn top_of(ladder: Ladder, id: DieId) -> Int {
   ladder.seats.first_where(seat => seat.pick == :known(id))?.top else panic("it has no seat")

@@ -4,6 +4,7 @@ import ../rules/dies { Pick, Side }
 import ../rules/findings { examine }
 import ../rules/layout { lay_out, marker_id }
 import ../rules/recognition { recognizes_pick }
+import ../rules/tags { place_tags }
 import ../rules/trials { Trial }
 import ./cabinet
 import ./taps
@@ -12,6 +13,8 @@ var picks = Trial {}
 
 pub live trial = @picks.within(cabinet.owned)
 pub live plan = lay_out(cabinet.owned, @trial.seat_fresh_dies(cabinet.arranged))
+pub live trial_span = @trial.pair().map(((front, back)) => @plan.span(front, back))
+pub live tags = place_tags(@plan.lines, @trial_span)
 
 pub live finding =
   @trial.pair().map(((front, back)) => examine(cabinet.owned, cabinet.arranged, front, back))

@@ -31,7 +31,7 @@
 .rails { display: flex; justify-content: space-between; margin-block: 0.6rem -0.5rem; color: var(--soft-ink) }
 .rails span { width: 40%; font-weight: 700; letter-spacing: 0.12em; text-align: center; text-transform: uppercase }
 
-.lines {
+.lines, .tags {
   position: absolute;
   top: calc(var(--die-size) / 2);
   left: var(--line-inset);
@@ -48,24 +48,36 @@
 /* A duplicate lies under the line that's already there, so its dashes stand out on both sides. */
 [data-headline="duplicate"] .trial-line { stroke-width: 22; stroke-dasharray: 9 7 }
 
+/* rules/tags.stet places the tags. It relies on their sizes here, on the least step, and on how far
+   the discs and names reach into the lane. A tag's --across and --width are parts of the lane. */
+.tags { container-type: inline-size }
 .tag {
+  --lane: min(100cqw, 8.5rem);
+  --step: calc(100% / var(--height));
   position: absolute;
-  grid-row: 1 / 2;
-  top: calc(var(--top) * 100% + var(--die-size) / 2);
-  left: 50%;
-  translate: -50% -50%;
-  padding: 0.1rem 0.6rem;
-  border: 2px solid white;
-  border-radius: 1rem;
+  top: calc(var(--top) * var(--step));
+  left: calc(var(--across) * 100%);
+  width: calc(var(--width) * var(--lane));
+  translate: -50% calc(-50% + var(--offset, 0) * 1.4rem);
+  border-radius: 0.5rem;
+  outline: 1px solid white;
   background: var(--ink);
   color: white;
+  font-size: calc(var(--lane) * min(1 / 8, 1.5 * var(--width) / var(--letters)));
   font-weight: 700;
-  pointer-events: none;
-  transition: top var(--glide);
+  line-height: 1.35rem;
+  text-align: center;
+  white-space: nowrap;
+  transition: top var(--glide), left var(--glide);
 }
 
-.trial-tag { z-index: 1; background: var(--trial) }
-.trial-tag.raised { translate: -50% -160% }
+.trial-tag { background: var(--trial) }
+
+/* The very tallest names stretch half a step so far that it would reach them. */
+.beside-die {
+  --level: calc(var(--die-top) * var(--step));
+  top: clamp(var(--level) - 2rem, var(--top) * var(--step), var(--level) + 2rem);
+}
 
 .marker {
   position: relative;

@@ -1,7 +1,9 @@
 // The diagram. The markers are buttons, which lie over one drawing of all the lines.
 import icons { Icon }
+import ../rules/curves { Point, curve, lane_width, step_height }
 import ../rules/ladders { marker_steps }
-import ../rules/layout { Band, Line, Marker, Span }
+import ../rules/layout { Band, Marker }
+import ../rules/tags { count_width, die_beside, trial_tag_width }
 import ../state/hand
 import ./die_art { DieArt }
 
@@ -17,6 +19,7 @@ pub view Diagram() {
     for at, band in hand.plan.bands key at { <ChainBand band={band}/> }
     <TrialLine/>
     <OwnedLines/>
+    <LineTags/>
     for marker in hand.plan.markers { <DieMarker marker={marker}/> }
   </section>
 }
@@ -38,33 +41,19 @@ view OwnedLines() {
       <path class="line" class.several={line.coin_count > 1} d={curve(line.span)}/>
     }
   </Lane>
-  for line in hand.plan.lines key (line.front, line.back) {
-    if line.coin_count > 1 {
-      <span class="tag count" style.--top={middle(line.span)}>"×{line.coin_count}"</span>
-    }
-  }
 }
 
 view TrialLine() {
-  (front, back) = hand.trial.pair() else return
-  finding = hand.finding else return
-  span = hand.plan.span(front, back)
+  span = hand.trial_span else return
 
   <Lane><path class="trial-line" d={curve(span)}/></Lane>
-  <span
-    class="tag trial-tag"
-    style.--top={middle(span)}
-    class.raised={finding.headline == :duplicate or span.front_top == span.back_top}
-  >
-    {finding.headline.tag}
-  </span>
 }
 
-// The space between the rails, which is 100 across and is measured downward in steps.
+// The space between the rails, which is measured downward in steps.
 view Lane(children: view()) {
   <svg
     class="lines"
-    viewBox="0 0 100 {max(hand.plan.height, 1)}"
+    viewBox="0 0 {lane_width} {max(hand.plan.height, 1)}"
     preserveAspectRatio="none"
     aria-hidden="true"
   >
@@ -72,12 +61,43 @@ view Lane(children: view()) {
   </svg>
 }
 
-// A line leaves each marker level, which keeps it clear of the names underneath.
-fn curve(span: Span) -> Text {
-  "M 0 {span.front_top} C 60 {span.front_top} 40 {span.back_top} 100 {span.back_top}"
+view LineTags() {
+  <span class="tags">
+    if hand.tags.trial is some(tag) and hand.finding is some(finding) {
+      <Tag
+        class="trial-tag"
+        label={finding.headline.tag}
+        middle={Point { across: lane_width / 2, down: tag.down }}
+        width={trial_tag_width}
+        style.--offset={tag.offset.tag_heights}
+      />
+    }
+    for count in hand.tags.counts key (count.line.front, count.line.back) {
+      die_top = die_beside(count.middle, count.line.span)
+      <Tag
+        class="count"
+        class.beside-die={die_top is not none}
+        label="×{count.line.coin_count}"
+        middle={count.middle}
+        width={count_width}
+        style.--die-top={die_top}
+      />
+    }
+  </span>
 }
 
-fn middle(span: Span) -> F64 { F64(span.front_top + span.back_top) / 2.0 }
+view Tag(label: Str, middle: Point, width: Int, ...span) {
+  <span
+    class="tag"
+    style.--top={F64(middle.down) / F64(step_height)}
+    style.--across={F64(middle.across) / F64(lane_width)}
+    style.--width={F64(width) / F64(lane_width)}
+    style.--letters={label.char_count()}
+    ...
+  >
+    {label}
+  </span>
+}
 
 view ChainBand(band: Band) {
   <div
