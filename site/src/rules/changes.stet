@@ -120,6 +120,11 @@ pub fn apply_as_seen(edit owned: Collection, seen: Collection, change: Change) -
     }
   }
 
+  // Its dies have to be as they were seen, too.
+  claim if succeeds and change is :write_note(number, _) | :remove_coin(number) {
+    recognizes_coin(seen, old owned, number)
+  }
+
   // Nor is a coin removed if a merge has moved it since.
   claim if succeeds and change is :remove_coin(number) {
     any coin in old owned.coins { coin.number == number and seen.coins.has(coin) }

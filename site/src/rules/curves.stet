@@ -21,6 +21,7 @@ pub type Percent = Int where 0 <= it <= 100
 // For each percent along, how far across every curve is, and how many millionths of its way down.
 const distances_across =
   List.filled_by(101, along => bezier(bend, lane_width - bend, lane_width, along) / million)
+
 const parts_down = List.filled_by(101, along => bezier(0, 1, 1, along))
 
 const million = 1_000_000

@@ -14,7 +14,10 @@ import ./sheet_parts { SheetBody }
 pub view NewSeries() {
   var name = ""
 
-  <form class.edited={not @name.is_empty()} on.submit={await replace_collection(Collection(@name.trim()))}>
+  <form
+    class.edited={not @name.is_empty()}
+    on.submit={await replace_collection(Collection(@name.trim()))}
+  >
     <SheetBody title="Start a new series">
       <p>"You get an empty diagram, in place of this one. Its dies are added as you keep coins."</p>
       <label>"Name of the series" <input autocomplete="off" value={edit @name}/></label>
