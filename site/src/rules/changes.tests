@@ -4,7 +4,8 @@ import ./dies { Name, Side }
 import ./findings { examine }
 import ./ladders { arrange }
 import ./layout { lay_out }
-import ./names { merged_dies, search }
+import ./names { merged_dies }
+import ./searches { Query, search }
 import ./trials { Trial }
 
 // A step picks by position among whatever it could act on, so that few steps are wasted.
@@ -108,7 +109,7 @@ test "each coin is where its dies' merges lead, and all of it reads back" (steps
 test "every merge is listed on one die's sheet, which its name finds" (steps: List<Step>) {
   (owned, model) = play(steps)
   for id, die in model.dies {
-    expect search(owned, die.side, die.name) == [model.holder(id)]
+    expect search(owned, die.side, Query { words: die.name }).map(it => it.id) == [model.holder(id)]
     if die.twin is none {
       held = model.dies.keys().filter(other => other != id and model.holder(other) == id)
       expect merged_dies(owned, id).sorted_by(it => Int(it)) == held

@@ -1,4 +1,4 @@
-// Naming a die, and finding one by its name.
+// Naming a die, and listing the others that it has been known as.
 import unicode
 import ./collection { Collection }
 import ./dies { Die, DieId, Flaw, Name, Side, Spot, max_name_length, name_key }
@@ -69,16 +69,4 @@ pub fn merged_dies(owned: Collection, kept: DieId) -> List<DieId> {
   }
 
   direct + direct.flat_map(id => merged_dies(owned, id))
-}
-
-// A die is also found by the name of any that was merged into it.
-pub fn search(owned: Collection, side: Side, query: Str) -> List<DieId> {
-  wanted = name_key(query)
-  standing = owned.dies.keys().filter(id => owned.has_standing(id, side))
-  found = standing.filter(id => {
-    all_names = ([id] + merged_dies(owned, id)).map(it => name_key(owned.name(it)))
-    all_names.any(name => wanted.words().list().all(word => name.contains(word)))
-  })
-
-  found.sorted_by(id => name_key(owned.name(id)))
 }

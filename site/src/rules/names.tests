@@ -1,5 +1,10 @@
 import ./dies { Telltale }
 import ./sample { sample_collection }
+import ./searches { Query, search }
+
+fn fronts_named(owned: Collection, words: Str) -> List<DieId> {
+  search(owned, :front, Query { words }).map(found => found.id)
+}
 
 test "a name is tidied, and only has to differ from those on its own side" {
   owned = sample_collection()
@@ -12,11 +17,11 @@ test "a name is tidied, and only has to differ from those on its own side" {
 
 test "a merged die's name finds the die that it went into, and stays taken" {
   var owned = sample_collection()
-  [chipped, cracked] = search(owned, :front, "CROWN") else panic("there are two crowns")
-  [curl] = search(owned, :front, "curl long") else panic("there's one curl")
+  [chipped, cracked] = fronts_named(owned, "CROWN") else panic("there are two crowns")
+  [curl] = fronts_named(owned, "curl long") else panic("there's one curl")
   owned.merge(chipped, cracked)
   owned.merge(cracked, curl)
-  expect search(owned, :front, "chipped") == [curl]
+  expect fronts_named(owned, "chipped") == [curl]
   expect read_name("Chipped crown", owned, :front) fails BadName { .. }
 }
 
@@ -56,7 +61,7 @@ test "a name that reads the same is taken, and finds its die" (hidden: Hidden) {
   }
 
   expect not owned.accepts(:fresh(Telltale { name: read_name(typed, owned, :back) }), :front)
-  expect search(owned, :front, typed) == [DieId(3)]
+  expect fronts_named(owned, typed) == [DieId(3)]
 }
 
 // Some scripts and emoji need their joiners, so a name keeps them.

@@ -2,7 +2,7 @@
 import icons { Icon }
 import widgets/combobox { Combobox }
 import ../rules/dies { DieId, Side }
-import ../rules/names { search }
+import ../rules/searches { Query, search }
 import ../state/cabinet
 import ../state/hand
 import ../state/sheets
@@ -28,7 +28,7 @@ pub view FindDie(side: Side) {
 }
 
 pub view DieList(side: Side, edit query: Text, left_out: DieId? = none, on.pick: DieId) {
-  live found = search(cabinet.owned, side, @query).filter(id => left_out != id)
+  live found = search(cabinet.owned, side, Query { words: @query }).map(it => it.id).filter(id => left_out != id)
 
   <Combobox
     aria-label="Search by telltale"
