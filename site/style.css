@@ -69,8 +69,17 @@ dialog .pair { flex: none; margin: 0 }
 .sheet-body h2 { font: 700 1.6rem/1.15 var(--font-heading); outline: none }
 .sheet-body nav button { min-width: 3rem; min-height: 3rem }
 .sheet-body + .pair { padding: 0.75rem; border-top: 2px solid var(--rule) }
-.sheet-body [role="listbox"] { grid-auto-rows: max-content; gap: 0.5rem; height: 50dvh; max-height: none; padding: 0; border: none; border-radius: 0; box-shadow: none; overflow-y: auto }
-.sheet-body [role="option"] { height: auto; padding: 0.5rem; border: 2px solid var(--rule) }
+
+/* A sheet that lists dies keeps its height, so that the choices stay under the thumb as the list
+   changes. It's set closely, so that two rows show on a small phone. */
+.sheet-body.lists-dies { height: 46rem; gap: 0.5rem; margin: 0; padding-top: 0.875rem; line-height: 1.2 }
+.lists-dies h2 { font-size: 1.375rem; line-height: 1.1 }
+.lists-dies h3 { margin: 0; font-size: 1.0625rem; line-height: 1.2; font-weight: 700 }
+.lists-dies > p { font-size: 1rem }
+.lists-dies input { height: 3rem; min-height: 3rem }
+.lists-dies .die-summary { --die-size: 3.25rem; gap: 0.625rem; line-height: 1.15 }
+.lists-dies [role="listbox"] { grid-auto-rows: max-content; gap: 0.5rem; max-height: none; padding: 0; border: none; border-radius: 0; box-shadow: none; overflow: visible }
+.lists-dies [role="option"] { height: auto; padding: 0.375rem; border: 2px solid var(--rule) }
 
 /* A question may quote a long note, which scrolls so that the answers stay on the screen. */
 dialog.confirm p { max-height: 40dvh; overflow-y: auto; overflow-wrap: anywhere }
@@ -83,6 +92,7 @@ dialog.confirm p { max-height: 40dvh; overflow-y: auto; overflow-wrap: anywhere 
 
 .die-summary { --die-size: 3.75rem; display: flex; align-items: center; gap: 0.875rem; text-align: start }
 .die-summary strong { display: block; font-size: 1.1875rem; font-weight: 700 }
+.die-summary em { display: block; font-size: 1rem; font-weight: 600 }
 .die-summary small { font-size: 1rem; font-weight: 600; color: var(--soft-ink) }
 
 [role="menu"] { border: 2px solid var(--ink) }

@@ -1,6 +1,7 @@
 // These work the page, and read it back, as a person would.
 import random
 import test_tabs { BoundingBox, BrowserTab, css, open_blank_tab, wait }
+import ./rules/dies { Flaw, Spot }
 
 pub const sample_totals = "12 coins · 14 dies · 3 chains"
 
@@ -89,6 +90,16 @@ pub fn rename_die(tab: BrowserTab, side: Str, name: Str, typed: Str) {
   press(tab, ["Rename"])
   tab.type("Name", typed)
   press(tab, ["Save"])
+}
+
+// The list in the open sheet, with its headings.
+pub fn listed(tab: BrowserTab) -> Text {
+  text_of(tab, ".lists-dies :is(h3, strong, em, [role=status]:not(:empty))")
+}
+
+pub fn chosen(tab: BrowserTab) -> List<Text> {
+  labels = Flaw.all.map(flaw => "{flaw.label}") + Spot.all.map(spot => "{spot.label}")
+  labels.filter(label => tab.attribute(label, "aria-pressed") == "true")
 }
 
 pub fn open_phone(width: Int = 390, height: Int = 700, browser: Str = "tab") -> BrowserTab {

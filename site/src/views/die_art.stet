@@ -4,21 +4,26 @@ import ../rules/dies { Flaw, Side, Spot }
 const grid_spacing = 22
 const full_turn = 6.283185307179586
 
-pub view DieArt(side: Side, flaw: Flaw, spot: Spot) {
+// The telltale is only drawn if both its flaw and its spot are known.
+pub view DieArt(side: Side, flaw: Flaw?, spot: Spot?) {
+  seed = if (flaw, spot) is (some(shape), some(place)) { Int(shape) * 9 + Int(place) } else { 0 }
+
   <svg class="die-art {side.name}" viewBox="-50 -50 100 100" aria-hidden="true">
-    <polygon class="flan" points={flan_outline(Int(flaw) * 9 + Int(spot))}/>
+    <polygon class="flan" points={flan_outline(seed)}/>
     <circle class="legend" r="39.5" pathLength="240"/>
     <circle class="beads" r="33" pathLength="200"/>
     match side {
       :front => <King/>
       :back => <LongCross/>
     }
-    <g
-      class="telltale"
-      transform="translate({spot.column * grid_spacing} {spot.row * grid_spacing})"
-    >
-      <FlawMark flaw={flaw}/>
-    </g>
+    if (flaw, spot) is (some(shape), some(place)) {
+      <g
+        class="telltale"
+        transform="translate({place.column * grid_spacing} {place.row * grid_spacing})"
+      >
+        <FlawMark flaw={shape}/>
+      </g>
+    }
   </svg>
 }
 

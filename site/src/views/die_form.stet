@@ -5,7 +5,7 @@ import ../rules/names { read_name, suggest_name }
 import ../state/cabinet
 import ../state/hand
 import ../state/sheets
-import ./die_art { DieArt, FlawMark }
+import ./mark_picker { MarkPicker }
 import ./sheet_parts { SheetBody }
 
 data Sketch { name: Text, flaw: Flaw = :crack, spot: Spot = :top }
@@ -91,42 +91,11 @@ view DieForm(
       </label>
       if @problem is some(problem) { <p class="problem" role="alert">{problem}</p> }
       <p>"Pick its telltale, and tap the penny where you see it."</p>
-      <MarkPicker side={side} sketch={edit @sketch}/>
+      <MarkPicker side={side} flaw={@sketch.flaw} spot={@sketch.spot} is_compact={false} on.flaw={@sketch.flaw = value} on.spot={@sketch.spot = value}/>
     </SheetBody>
     <div class="pair">
       <button type="button" on.click={sheets.close()}>"Cancel"</button>
       <button class="primary">{button}</button>
     </div>
   </form>
-}
-
-view MarkPicker(side: Side, edit sketch: Sketch) {
-  <div class="mark-picker">
-    <div class="flaws" role="group" aria-label="Telltale">
-      for flaw in Flaw.all {
-        <button
-          type="button"
-          aria-label={flaw.label}
-          aria-pressed={@sketch.flaw == flaw}
-          on.click={@sketch.flaw = flaw}
-        >
-          <svg viewBox="-20 -20 40 40" aria-hidden="true"><FlawMark flaw={flaw}/></svg>
-        </button>
-      }
-    </div>
-    <div class="penny">
-      <DieArt side={side} flaw={@sketch.flaw} spot={@sketch.spot}/>
-      <div class="spots" role="group" aria-label="Where it is">
-        for spot in Spot.all {
-          <button
-            type="button"
-            class="plain"
-            aria-label={spot.label}
-            aria-pressed={@sketch.spot == spot}
-            on.click={@sketch.spot = spot}
-          ></button>
-        }
-      </div>
-    </div>
-  </div>
 }

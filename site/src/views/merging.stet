@@ -2,6 +2,7 @@
 import icons { Icon }
 import ../rules/dies { DieId, Side }
 import ../rules/layout { marker_id }
+import ../rules/searches { Query }
 import ../state/cabinet
 import ../state/hand
 import ../state/sheets
@@ -9,9 +10,9 @@ import ./die_finder { DieList }
 import ./sheet_parts { DieSummary, SheetBody }
 
 pub view FindTwin(side: Side, id: DieId) {
-  var query = ""
+  var query = Query {}
 
-  <SheetBody title="Which die is the same as {cabinet.owned.name(id)}?">
+  <SheetBody title="Which die is the same as {cabinet.owned.name(id)}?" lists_dies={true}>
     <DieList
       side={side}
       query={edit @query}

@@ -8,3 +8,12 @@
 .penny { --die-size: 100%; position: relative; flex: 0 1 13rem; aspect-ratio: 1 }
 .spots { position: absolute; inset: 0; display: grid; grid-template: 3fr 2fr 3fr / 3fr 2fr 3fr }
 .spots button { min-width: 2.75rem; min-height: 2.75rem; border: none; background: none }
+
+.compact { gap: 0.375rem }
+.compact .flaws { grid-template-columns: repeat(3, minmax(2.75rem, 3.5rem)); gap: 0.375rem }
+.compact .flaws button { height: 3.5rem; padding: 0.2rem }
+.compact .penny { flex: 0 0 8.75rem }
+
+/* With no flaw drawn on the penny, outlines show where to tap, and which spot is chosen. */
+.unmarked button { border: 1px dashed var(--soft-ink); border-radius: 0.625rem }
+.unmarked button[aria-pressed="true"] { border: 4px solid var(--ink); background: color-mix(in srgb, var(--highlight) 70%, transparent) }

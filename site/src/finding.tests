@@ -1,0 +1,93 @@
+// Finding a die by its mark.
+import test_tabs { BrowserTab, css, wait }
+import ./helpers { begin_merge, chosen, listed, open_die, open_phone, press, try_pair }
+
+with test_tabs
+
+const no_dies = "No die to show."
+
+fn open_small_phone() -> BrowserTab { open_phone(width: 360, height: 640) }
+
+test "a flaw and a spot each narrow the list, and a second tap clears them" {
+  set_time_limit(120s)
+  tab = open_small_phone()
+  press(tab, ["Find or add a front die", "Crack"])
+  expect listed(tab) == "Cracked crown | Split chin"
+  press(tab, ["Top"])
+  expect listed(tab) == "Cracked crown"
+  press(tab, ["Middle"])
+  expect listed(tab) == "Close by | Cracked crown | Split chin"
+  expect chosen(tab) == ["Crack", "Middle"]
+  press(tab, ["Left"])
+  expect listed(tab) == no_dies
+  press(tab, ["Crack"])
+  expect listed(tab) == "Long curl" and chosen(tab) == ["Left"]
+  press(tab, ["Wedge", "Left"])
+  expect listed(tab) == "Chipped crown" and chosen(tab) == ["Wedge"]
+
+  press(tab, ["Top", "Cancel", "Find or add a front die"])
+  expect chosen(tab) == []
+  expect listed(tab)
+    == "Chipped crown | Collar cross | Cracked crown | Long curl | Pearl earring | Ring nose | Split chin"
+}
+
+test "a die is found by a merged die's mark, however many merges back, until they're undone" {
+  set_time_limit(120s)
+  tab = open_small_phone()
+  begin_merge(tab, "Front", "Chipped crown", "Cracked crown")
+  press(tab, ["Merge dies", "Dismiss", "Find or add a front die", "Wedge", "Top right"])
+  expect listed(tab) == "Cracked crown | as Chipped crown"
+  press(tab, ["Crack"])
+  expect listed(tab) == "Close by | Cracked crown"
+  press(tab, ["Right"])
+  expect listed(tab) == no_dies
+
+  press(tab, ["Cancel"])
+  begin_merge(tab, "Front", "Cracked crown", "Ring nose")
+  press(tab, ["Merge dies", "Dismiss", "Find or add a front die", "Wedge", "Top right"])
+  expect listed(tab) == "Ring nose | as Chipped crown"
+
+  press(tab, ["Cancel"])
+  open_die(tab, "Front", "Ring nose")
+  press(tab, ["Undo merge of Cracked crown"])
+  open_die(tab, "Front", "Cracked crown")
+  press(tab, ["Undo merge of Chipped crown", "Dismiss"])
+  press(tab, ["Find or add a front die", "Wedge", "Top right"])
+  expect listed(tab) == "Chipped crown"
+}
+
+test "a twin is found by its mark, among the other dies" {
+  set_time_limit(120s)
+  tab = open_small_phone()
+  try_pair(tab, "Cracked crown", "Broken arm")
+  press(tab, ["Edit Cracked crown", "Merge"])
+  expect listed(tab)
+    == "Chipped crown | Collar cross | Long curl | Pearl earring | Ring nose | Split chin"
+  press(tab, ["Crack"])
+  expect listed(tab) == "Split chin"
+  press(tab, ["Middle"])
+  expect listed(tab) == "Close by | Split chin"
+  press(tab, ["Top"])
+  expect listed(tab) == no_dies
+  press(tab, ["Crack", "Top right"])
+  expect listed(tab) == "Chipped crown"
+  press(tab, [css("[role=option]")])
+  expect tab.is_visible("Which name stays?") and tab.is_visible("Keep the name Chipped crown")
+}
+
+test "typed words narrow what a mark has found, and Enter picks the first row" {
+  set_time_limit(120s)
+  tab = open_small_phone()
+  press(tab, ["Find or add a front die"])
+  tab.type("Search by telltale", "crown")
+  press(tab, ["Crack"])
+  expect listed(tab) == "Cracked crown"
+  tab.type("Search by telltale", "chin")
+  press(tab, ["Top"])
+  expect listed(tab) == no_dies
+  press(tab, ["Middle"])
+  expect listed(tab) == "Close by | Split chin"
+  tab.press_in("Search by telltale", "enter")
+  wait(400ms)
+  expect tab.is_visible("Edit Split chin")
+}
