@@ -1,6 +1,10 @@
 // Finding a die by its mark.
+import json
 import test_tabs { BrowserTab, css, wait }
-import ./helpers { begin_merge, chosen, listed, open_die, open_phone, press, try_pair }
+import ./helpers {
+  add_die, begin_merge, chosen, listed, open_die, open_phone, press, try_pair, verdict,
+}
+import ./rules/sample { sample_collection }
 
 with test_tabs
 
@@ -54,6 +58,40 @@ test "a die is found by a merged die's mark, however many merges back, until the
   press(tab, ["Undo merge of Chipped crown", "Dismiss"])
   press(tab, ["Find or add a front die", "Wedge", "Top right"])
   expect listed(tab) == "Chipped crown"
+}
+
+test "each row has its verdict, and those owned come first, then the rest of the chain" {
+  set_time_limit(120s)
+  tab = open_small_phone()
+  press(tab, ["Front: Split chin", "Find or add a back die"])
+  expect listed(tab)
+    == [
+      "Low moon | Owned ×1", "Wedge foot | Owned ×1", "Hollow heart | New", "Little cross | New",
+      "Broken arm | Bridge", "Rim crack | Bridge", "Stray pellet | Bridge",
+    ].join(" | ")
+
+  press(tab, ["Cancel", "Dismiss"])
+  add_die(tab, "front", "Squint")
+  press(tab, ["Find or add a back die"])
+  expect listed(tab)
+    == [
+      "Broken arm", "Hollow heart", "Little cross", "Low moon", "Rim crack", "Stray pellet",
+      "Wedge foot",
+    ]
+      .map(name => "{name} | New")
+      .join(" | ")
+}
+
+test "picking a row gives its verdict, and saves nothing" {
+  set_time_limit(120s)
+  tab = open_small_phone()
+  saved = json.encode(sample_collection())
+  tab.store(:unsent, "collection", saved)
+  press(tab, ["Front: Cracked crown", "Find or add a back die", "Crack"])
+  expect listed(tab) == "Broken arm | Owned ×2 | Rim crack | Bridge"
+  press(tab, ["Bottom left", css("[role=option]", showing: "Rim crack")])
+  expect verdict(tab) == "Bridge! | Joins Chain A and Chain C into one chain of 7 dies."
+  expect tab.stored(:unsent, "collection") == saved
 }
 
 test "a twin is found by its mark, among the other dies" {

@@ -94,7 +94,7 @@ pub fn rename_die(tab: BrowserTab, side: Str, name: Str, typed: Str) {
 
 // The list in the open sheet, with its headings.
 pub fn listed(tab: BrowserTab) -> Text {
-  text_of(tab, ".lists-dies :is(h3, strong, em, [role=status]:not(:empty))")
+  text_of(tab, ".lists-dies :is(h3, strong, em, .forecast, [role=status]:not(:empty))")
 }
 
 pub fn chosen(tab: BrowserTab) -> List<Text> {

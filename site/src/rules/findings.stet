@@ -13,7 +13,7 @@ pub table Headline | label: Str    | tag: Str {
 
 pub data Finding { headline: Headline, detail: Text, duplicates: List<Coin> }
 
-table headline_for(verdict: Verdict) -> Headline {
+pub table headline_for(verdict: Verdict) -> Headline {
   :duplicate      => :duplicate
   :new_pairing(_) => :pairing
   :bridge         => :bridge

@@ -21,8 +21,13 @@ pub fn judge(owned: [Coin], front: Pick, back: Pick) -> Verdict {
   claim (result == :new_pairing(:extends_chain)) == (owns_front != owns_back)
   claim (result == :new_pairing(:starts_chain)) == (not owns_front and not owns_back)
 
+  judge_in(owned, Chains(owned), front, back)
+}
+
+// For judging many pairs, since finding the chains is the slow part.
+pub fn judge_in(owned: [Coin], found: Chains, front: Pick, back: Pick) -> Verdict {
   match (chained_die(owned, front, :front), chained_die(owned, back, :back)) {
-    (some(front_die), some(back_die)) => judge_chained(owned, front_die, back_die)
+    (some(front_die), some(back_die)) => judge_chained(owned, found, front_die, back_die)
     (none, none) => :new_pairing(:starts_chain)
     else => :new_pairing(:extends_chain)
   }
@@ -34,8 +39,8 @@ fn chained_die(owned: [Coin], pick: Pick, side: Side) -> DieId? {
   if owned.any(coin => coin.die(side) == id) { id } else { none }
 }
 
-fn judge_chained(owned: [Coin], front: DieId, back: DieId) -> Verdict {
-  if not Chains(owned).links(front, back) { return :bridge }
+fn judge_chained(owned: [Coin], found: Chains, front: DieId, back: DieId) -> Verdict {
+  if not found.links(front, back) { return :bridge }
   if owned.any(coin => coin.joins(front, back)) { :duplicate } else { :new_pairing(:inside_chain) }
 }
 

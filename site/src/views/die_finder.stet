@@ -1,13 +1,15 @@
 // Finding a die by its mark or its name, which is quicker than scrolling once the diagram is long.
 import icons { Icon }
 import widgets/combobox { Combobox }
-import ../rules/dies { DieId, Side }
-import ../rules/searches { Query, search }
+import ../rules/dies { DieId, Pick, Side }
+import ../rules/listings { list_dies }
+import ../rules/searches { Query }
 import ../state/cabinet
 import ../state/hand
 import ../state/sheets
+import ./die_row { DieRow }
 import ./mark_picker { MarkPicker }
-import ./sheet_parts { DieSummary, SheetBody }
+import ./sheet_parts { SheetBody }
 
 pub view FindDie(side: Side) {
   var query = Query {}
@@ -18,7 +20,7 @@ pub view FindDie(side: Side) {
   }
 
   <SheetBody title="Which {side.name} die is it?" lists_dies={true}>
-    <DieList side={side} query={edit @query} on.pick={choose(value)}/>
+    <DieList side={side} query={edit @query} partner={hand.trial.pick(side.other())} on.pick={choose(value)}/>
   </SheetBody>
   <div class="pair">
     <button on.click={sheets.close()}>"Cancel"</button>
@@ -28,9 +30,9 @@ pub view FindDie(side: Side) {
   </div>
 }
 
-pub view DieList(side: Side, edit query: Query, left_out: DieId? = none, on.pick: DieId) {
-  live found = search(cabinet.owned, side, @query).filter(it => left_out != it.id)
-  live first_close_by = @found.find_where(it => it.closeness == :close_by)
+pub view DieList(side: Side, edit query: Query, partner: Pick? = none, left_out: DieId? = none, on.pick: DieId) {
+  live rows = list_dies(cabinet.owned, side, @query, partner).filter(it => left_out != it.found.id)
+  live first_close_by = @rows.find_where(it => it.found.closeness == :close_by)
 
   <p>"Pick a telltale, a spot on the penny, or both."</p>
   <MarkPicker
@@ -46,16 +48,16 @@ pub view DieList(side: Side, edit query: Query, left_out: DieId? = none, on.pick
     placeholder="Search by telltale"
     mode={:always_open}
     text={@query.words}
-    options={@found}
+    options={@rows}
     no_options=""
     on.input={@query.words = value}
-    on.pick={on.pick(value.id)}
+    on.pick={on.pick(value.found.id)}
   >
     view heading(_, at) {
       if @first_close_by == at { <h3>"Close by"</h3> }
     }
-    view row(listed) { <DieSummary id={listed.id} alias={listed.alias}/> }
+    view row(listed) { <DieRow row={listed}/> }
   </Combobox>
   // The combobox would only say this once something had been typed.
-  <p role="status">if @found.is_empty() { "No die to show." }</p>
+  <p role="status">if @rows.is_empty() { "No die to show." }</p>
 }

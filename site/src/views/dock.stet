@@ -1,7 +1,7 @@
 // The dock is under the thumb, and has the verdict, the two picked dies and the buttons.
 import icons { Icon }
 import ../rules/dies { Side }
-import ../rules/findings { Finding }
+import ../rules/findings { Finding, Headline }
 import ../state/cabinet
 import ../state/hand
 import ../state/sheets
@@ -63,11 +63,7 @@ view Prompt() {
 
 view VerdictBanner(finding: Finding) {
   <div class="verdict">
-    match finding.headline {
-      :duplicate => <Icon name={icons.equal}/>
-      :pairing => <Icon name={icons.sparkles}/>
-      :bridge => <Icon name={icons.link}/>
-    }
+    <HeadlineIcon headline={finding.headline}/>
     <div>
       <h2>{finding.headline.label}</h2>
       if finding.headline == :duplicate {
@@ -77,6 +73,14 @@ view VerdictBanner(finding: Finding) {
       }
     </div>
   </div>
+}
+
+pub view HeadlineIcon(headline: Headline) {
+  match headline {
+    :duplicate => <Icon name={icons.equal}/>
+    :pairing => <Icon name={icons.sparkles}/>
+    :bridge => <Icon name={icons.link}/>
+  }
 }
 
 view Slot(side: Side) {
