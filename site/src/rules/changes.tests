@@ -1,11 +1,13 @@
 // What the page works out from a collection is compared with a plain model, after any changes.
 import json
-import ./dies { Name, Side }
-import ./findings { examine }
+import random
+import ./dies { Flaw, Name, Side, Spot }
+import ./findings { examine, headline_for }
 import ./ladders { arrange }
 import ./layout { lay_out }
+import ./listings { list_dies }
 import ./names { merged_dies }
-import ./searches { Query, search }
+import ./searches { Match, Query, search }
 import ./trials { Trial }
 
 // A step picks by position among whatever it could act on, so that few steps are wasted.
@@ -155,4 +157,88 @@ test "any trial has its two markers, and foretells the chain that keeping it mak
   }
 
   expect examine(owned, arrange(owned), front, back).detail.contains(wanted)
+}
+
+// Only two flaws are used, so that many dies match. The names are in no order, and in either case.
+fn scatter_marks(edit owned: Collection, seed: u16) {
+  var rng = random.new(seed)
+  for id in owned.dies.keys() {
+    name = Name.of("{["a", "B", "c", "D"][rng.below(4)]} {Int(id)}") else panic("it's short")
+    owned.rename(id, Telltale { name, flaw: Flaw.all[rng.below(2)], spot: Spot.all[rng.below(9)] })
+  }
+}
+
+fn is_exact(mark: Telltale, query: Query) -> Bool {
+  (query.flaw else mark.flaw) == mark.flaw and (query.spot else mark.spot) == mark.spot
+}
+
+fn is_close_by(mark: Telltale, query: Query) -> Bool {
+  spot = query.spot else return false
+  step = (mark.spot.column - spot.column, mark.spot.row - spot.row)
+  query.flaw == mark.flaw and [(0, -1), (0, 1), (-1, 0), (1, 0)].has(step)
+}
+
+fn Model.list(self, owned: Collection, side: Side, query: Query, partner: Pick?) -> List<Match> {
+  by_name = @dies.keys().sorted_by(id => owned.name(id).lower_ascii())
+  chain = if partner is some(pick) { @chain(pick) } else { Set<Pick>() }
+  paired = @pairs().filter_map(((front, back)) => {
+    if partner == :known(front) {
+      some(back)
+    } else if partner == :known(back) {
+      some(front)
+    } else {
+      none
+    }
+  })
+
+  in_order =
+    by_name.filter(id => paired.has(id)) + by_name.filter(id => chain.has(:known(id))) + by_name
+  var rows = List<Match>()
+  for wants_exact in [true, false] {
+    for id in in_order {
+      if not @standing(side).has(id) or rows.any(row => row.id == id) { continue }
+      held = by_name.filter(it => @holder(it) == id)
+      if not held.any(it => owned.name(it).lower_ascii().contains(query.words)) { continue }
+      marked = held.filter(it => {
+        mark = owned.dies[it].telltale
+        if wants_exact { is_exact(mark, query) } else { is_close_by(mark, query) }
+      })
+
+      if marked.is_empty() { continue }
+      alias = if marked.has(id) { none } else { marked.first() }
+      rows.push(Match { id, closeness: if wants_exact { :exact } else { :close_by }, alias })
+    }
+  }
+
+  rows
+}
+
+test "a list has just the dies that match, in order, each with the verdict that picking it gives" (
+  steps: List<Step>,
+  seed: u16,
+  side: Side,
+  has_partner: Bool,
+  partner_choice: Choice?,
+  spot: Spot,
+) {
+  (played, model) = play(steps)
+  var owned = played
+  scatter_marks(edit owned, seed)
+  partner = if has_partner { some(model.pick(side.other(), partner_choice)) } else { none }
+  trial = Trial {}.picking(side.other(), partner)
+  queries = [
+    Query {}, Query { flaw: :crack }, Query { spot }, Query { flaw: :crack, spot },
+    Query { flaw: :pellet, spot }, Query { words: "b", flaw: :crack, spot },
+  ]
+
+  for query in queries {
+    rows = list_dies(owned, side, query, partner)
+    expect rows.map(row => row.found) == model.list(owned, side, query, partner)
+    for row in rows {
+      pair = trial.picking(side, :known(row.found.id)).pair()
+      finding = pair.map(((front, back)) => examine(owned, arrange(owned), front, back))
+      expect row.forecast.map(it => (headline_for(it.verdict), it.owned_count))
+        == finding.map(it => (it.headline, it.duplicates.size))
+    }
+  }
 }
