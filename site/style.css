@@ -76,10 +76,11 @@ dialog .pair { flex: none; margin: 0 }
 .lists-dies h2 { font-size: 1.375rem; line-height: 1.1 }
 .lists-dies h3 { margin: 0; font-size: 1.0625rem; line-height: 1.2; font-weight: 700 }
 .lists-dies > p { font-size: 1rem }
-.lists-dies input { height: 3rem; min-height: 3rem }
+.lists-dies label { display: flex; align-items: center; gap: 0.625rem; white-space: nowrap }
+.lists-dies input { width: 100%; height: 3rem; min-height: 3rem }
 .lists-dies .die-summary { --die-size: 3.25rem; gap: 0.625rem; line-height: 1.15 }
 .lists-dies [role="listbox"] { grid-auto-rows: max-content; gap: 0.5rem; max-height: none; padding: 0; border: none; border-radius: 0; box-shadow: none; overflow: visible }
-.lists-dies [role="option"] { height: auto; padding: 0.375rem; border: 2px solid var(--rule) }
+.lists-dies :is([role="option"], .lookalike) { height: auto; padding: 0.375rem; border: 2px solid var(--rule) }
 
 /* A question may quote a long note, which scrolls so that the answers stay on the screen. */
 dialog.confirm p { max-height: 40dvh; overflow-y: auto; overflow-wrap: anywhere }

@@ -1,16 +1,14 @@
 // Finding a die by its mark.
 import json
-import test_tabs { BrowserTab, css, wait }
+import test_tabs { css, wait }
 import ./helpers {
-  add_die, begin_merge, chosen, listed, open_die, open_phone, press, try_pair, verdict,
+  add_die, begin_merge, chosen, listed, open_die, open_small_phone, press, try_pair, verdict,
 }
 import ./rules/sample { sample_collection }
 
 with test_tabs
 
 const no_dies = "No die to show."
-
-fn open_small_phone() -> BrowserTab { open_phone(width: 360, height: 640) }
 
 test "a flaw and a spot each narrow the list, and a second tap clears them" {
   set_time_limit(120s)

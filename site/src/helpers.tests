@@ -110,6 +110,8 @@ pub fn open_phone(width: Int = 390, height: Int = 700, browser: Str = "tab") -> 
   tab
 }
 
+pub fn open_small_phone() -> BrowserTab { open_phone(width: 360, height: 640) }
+
 pub fn expect_thumb_sized(tab: BrowserTab, selector: Str) {
   boxes = tab.bounding_boxes(css(selector))
   expect not boxes.is_empty() and boxes.all(box => box.width >= 44.0 and box.height >= 44.0)

@@ -53,6 +53,11 @@ pub table Spot | label: Str     | column: Int | row: Int {
 // What the collector knows a die by.
 pub data Telltale { name: Name, flaw: Flaw = :crack, spot: Spot = :top }
 
+// A telltale in a form, whose name may be blank or unfit.
+pub data Sketch { name: Text, flaw: Flaw = :crack, spot: Spot = :top }
+
+pub fn Telltale.sketch(self) -> Sketch { Sketch { name: @name, flaw: @flaw, spot: @spot } }
+
 // A die that's merged into another is kept, so that the merge can be undone at any time.
 pub data Die { side: Side, telltale: Telltale, merged_into: DieId? = none }
 pub Die is Json

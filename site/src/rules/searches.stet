@@ -1,10 +1,16 @@
 // Finding a die by its mark and its name, or by those of any die that was merged into it.
 import ./collection { Collection }
-import ./dies { DieId, Flaw, Side, Spot, Telltale, name_key }
+import ./dies { DieId, Flaw, Side, Sketch, Spot, Telltale, name_key }
 import ./names { merged_dies }
 
 // A part that's left out matches every die.
 pub data Query { words: Text = "", flaw: Flaw? = none, spot: Spot? = none }
+
+// A new die starts as what was searched for.
+pub fn Query.sketch(self) -> Sketch {
+  usual = Sketch { name: @words }
+  Sketch { ..usual, flaw: @flaw else usual.flaw, spot: @spot else usual.spot }
+}
 
 // The better comes first.
 pub type Closeness = exact | close_by

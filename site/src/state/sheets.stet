@@ -1,6 +1,6 @@
 // Which sheet is open over the diagram.
 import ../rules/collection { Collection }
-import ../rules/dies { DieId, Side }
+import ../rules/dies { DieId, Side, Sketch }
 import ../rules/recognition { recognizes_coin, recognizes_die }
 import ./cabinet
 import ./hand
@@ -8,7 +8,7 @@ import ./taps
 
 pub type Sheet =
   | find_die(Side)
-  | fresh_die(side: Side, name: Text)
+  | fresh_die(Side, Sketch)
   | die(Side, DieId)
   | rename(Side, DieId)
   | find_twin(Side, DieId)

@@ -24,7 +24,7 @@ pub view FindDie(side: Side) {
   </SheetBody>
   <div class="pair">
     <button on.click={sheets.close()}>"Cancel"</button>
-    <button class="primary" on.click={sheets.open(:fresh_die(side, @query.words))}>
+    <button class="primary" on.click={sheets.open(:fresh_die(side, @query.sketch()))}>
       <Icon name={icons.plus}/>"New die"
     </button>
   </div>

@@ -1,29 +1,20 @@
 // Describing a die: its name, and the mark that's drawn on it.
-import ../rules/dies { DieId, Flaw, Side, Spot, Telltale, name_key }
+import ../rules/dies { DieId, Flaw, Side, Sketch, Spot, Telltale, name_key }
 import ../rules/layout { marker_id }
+import ../rules/listings { list_dies }
 import ../rules/names { read_name, suggest_name }
+import ../rules/searches { Query }
 import ../state/cabinet
 import ../state/hand
 import ../state/sheets
+import ./die_row { DieRow }
 import ./mark_picker { MarkPicker }
 import ./sheet_parts { SheetBody }
 
-data Sketch { name: Text, flaw: Flaw = :crack, spot: Spot = :top }
-
-fn sketch_of(telltale: Telltale) -> Sketch {
-  Sketch { name: telltale.name, flaw: telltale.flaw, spot: telltale.spot }
-}
-
-pub view FreshDie(side: Side, name: Str) {
+pub view FreshDie(side: Side, start: Sketch) {
   fn choose(telltale: Telltale) {
     hand.choose(side, :fresh(telltale))
     sheets.close()
-  }
-
-  start = if hand.trial.pick(side) is some(:fresh(telltale)) {
-    sketch_of(telltale)
-  } else {
-    Sketch { name }
   }
 
   <DieForm
@@ -46,7 +37,7 @@ pub view RenameDie(side: Side, id: DieId) {
     title="Rename this die"
     button="Save"
     side={side}
-    start={sketch_of(cabinet.owned.telltale(:known(id)))}
+    start={cabinet.owned.telltale(:known(id)).sketch()}
     renamed={id}
     on.save={rename(value)}
   />
@@ -60,8 +51,6 @@ view DieForm(
   renamed: DieId? = none,
   on.save: Telltale,
 ) {
-  // `start` itself changes if another tab takes a sketched die's name.
-  var opened_with = start
   var sketch = start
   var problem: Text? = none
   live suggestion = suggest_name(@sketch.flaw, @sketch.spot, cabinet.owned, side, renamed: renamed)
@@ -77,8 +66,10 @@ view DieForm(
     on.save(Telltale { name, flaw: @sketch.flaw, spot: @sketch.spot })
   }
 
-  <form class.edited={@sketch != @opened_with} on.submit={save()} on.input={@problem = none}>
-    <SheetBody title={title}>
+  is_fresh = renamed is none
+
+  <form class.edited={@sketch != start} on.submit={save()} on.input={@problem = none}>
+    <SheetBody title={title} lists_dies={is_fresh}>
       <label>
         "Name"
         <input
@@ -91,11 +82,30 @@ view DieForm(
       </label>
       if @problem is some(problem) { <p class="problem" role="alert">{problem}</p> }
       <p>"Pick its telltale, and tap the penny where you see it."</p>
-      <MarkPicker side={side} flaw={@sketch.flaw} spot={@sketch.spot} is_compact={false} on.flaw={@sketch.flaw = value} on.spot={@sketch.spot = value}/>
+      <MarkPicker side={side} flaw={@sketch.flaw} spot={@sketch.spot} is_compact={is_fresh} on.flaw={@sketch.flaw = value} on.spot={@sketch.spot = value}/>
+      if is_fresh { <Lookalikes side={side} flaw={@sketch.flaw} spot={@sketch.spot}/> }
     </SheetBody>
     <div class="pair">
       <button type="button" on.click={sheets.close()}>"Cancel"</button>
       <button class="primary">{button}</button>
     </div>
   </form>
+}
+
+// A die that's sketched a second time would make a duplicate read as a new pairing.
+view Lookalikes(side: Side, flaw: Flaw, spot: Spot) {
+  live rows = list_dies(cabinet.owned, side, Query { flaw, spot }, hand.trial.pick(side.other()))
+    .filter(row => row.found.closeness == :exact)
+
+  fn choose(id: DieId) {
+    hand.choose(side, :known(id))
+    sheets.close()
+  }
+
+  if @rows.is_empty() { <p>"No {side.name} die has this mark yet."</p> } else { <h3>"Is it one of these?"</h3> }
+  for row in @rows key Int(row.found.id) {
+    <button type="button" class="lookalike" on.click={choose(row.found.id)}>
+      <DieRow row={row}/>
+    </button>
+  }
 }

@@ -90,7 +90,7 @@ view Slot(side: Side) {
       class="slot"
       aria-label="Edit {telltale.name}"
       on.click={sheets.open(
-        if pick is :known(id) { :die(side, id) } else { :fresh_die(side, telltale.name) }
+        if pick is :known(id) { :die(side, id) } else { :fresh_die(side, telltale.sketch()) }
       )}
     >
       <DieArt side={side} flaw={telltale.flaw} spot={telltale.spot}/>

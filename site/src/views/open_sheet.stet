@@ -15,7 +15,7 @@ pub view OpenSheet() {
   <dialog.Sheet side={:bottom} aria-labelledby="sheet-title" on.close={sheets.close()}>
     match sheet {
       :find_die(side) => <FindDie side={side}/>
-      :fresh_die(side, name) => <FreshDie side={side} name={name}/>
+      :fresh_die(side, start) => <FreshDie side={side} start={start}/>
       :die(side, id) => <DieSheet side={side} id={id}/>
       :rename(side, id) => <RenameDie side={side} id={id}/>
       :find_twin(side, id) => <FindTwin side={side} id={id}/>
