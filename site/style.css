@@ -72,15 +72,22 @@ dialog .pair { flex: none; margin: 0 }
 
 /* A sheet that lists dies keeps its height, so that the choices stay under the thumb as the list
    changes. It's set closely, so that two rows show on a small phone. */
-.sheet-body.lists-dies { height: 46rem; gap: 0.5rem; margin: 0; padding-top: 0.875rem; line-height: 1.2 }
-.lists-dies h2 { font-size: 1.375rem; line-height: 1.1 }
+.sheet-body.lists-dies { height: 46rem; gap: 0.5rem; margin: 0; padding-top: 0.75rem; line-height: 1.2 }
+.lists-dies h2 { font-size: 1.25rem; line-height: 1.1 }
 .lists-dies h3 { margin: 0; font-size: 1.0625rem; line-height: 1.2; font-weight: 700 }
 .lists-dies > p { font-size: 1rem }
 .lists-dies label { display: flex; align-items: center; gap: 0.625rem; white-space: nowrap }
 .lists-dies input { width: 100%; height: 3rem; min-height: 3rem }
+#die-search { scroll-margin-bottom: 7.5rem } /* Room for a heading and a row. */
 .lists-dies .die-summary { --die-size: 3.25rem; gap: 0.625rem; line-height: 1.15 }
 .lists-dies [role="listbox"] { grid-auto-rows: max-content; gap: 0.5rem; max-height: none; padding: 0; border: none; border-radius: 0; box-shadow: none; overflow: visible }
 .lists-dies :is([role="option"], .lookalike) { height: auto; padding: 0.375rem; border: 2px solid var(--rule) }
+
+/* On a phone that's turned sideways, the choices go beside the list. */
+@media (min-width: 40rem) and (max-height: 30rem) {
+  .sheet-body.lists-dies { padding-left: 20.25rem }
+  .lists-dies .mark-picker { position: absolute; top: 1rem; left: 1rem; width: 18.5rem }
+}
 
 /* A question may quote a long note, which scrolls so that the answers stay on the screen. */
 dialog.confirm p { max-height: 40dvh; overflow-y: auto; overflow-wrap: anywhere }

@@ -20,6 +20,7 @@ pub view FindDie(side: Side) {
   }
 
   <SheetBody title="Which {side.name} die is it?" lists_dies={true}>
+    <p>"Pick a telltale, a spot on the penny, or both."</p>
     <DieList side={side} query={edit @query} partner={hand.trial.pick(side.other())} on.pick={choose(value)}/>
   </SheetBody>
   <div class="pair">
@@ -34,7 +35,12 @@ pub view DieList(side: Side, edit query: Query, partner: Pick? = none, left_out:
   live rows = list_dies(cabinet.owned, side, @query, partner).filter(it => left_out != it.found.id)
   live first_close_by = @rows.find_where(it => it.found.closeness == :close_by)
 
-  <p>"Pick a telltale, a spot on the penny, or both."</p>
+  // With the keyboard up, the choices could leave no room for the rows.
+  fn search_for(words: Text) {
+    @query.words = words
+    Window.scroll_into_view("die-search")
+  }
+
   <MarkPicker
     side={side}
     flaw={@query.flaw}
@@ -44,13 +50,14 @@ pub view DieList(side: Side, edit query: Query, partner: Pick? = none, left_out:
     on.spot={@query.spot = if @query.spot == value { none } else { value }}
   />
   <Combobox
+    id="die-search"
     aria-label="Search by telltale"
     placeholder="Search by telltale"
     mode={:always_open}
     text={@query.words}
     options={@rows}
     no_options=""
-    on.input={@query.words = value}
+    on.input={search_for(value)}
     on.pick={on.pick(value.found.id)}
   >
     view heading(_, at) {
