@@ -21,7 +21,12 @@ pub view FindDie(side: Side) {
 
   <SheetBody title="Which {side.name} die is it?" lists_dies={true}>
     <p>"Pick a telltale, a spot on the penny, or both."</p>
-    <DieList side={side} query={edit @query} partner={hand.trial.pick(side.other())} on.pick={choose(value)}/>
+    <DieList
+      side={side}
+      query={edit @query}
+      partner={hand.trial.pick(side.other())}
+      on.pick={choose(value)}
+    />
   </SheetBody>
   <div class="pair">
     <button on.click={sheets.close()}>"Cancel"</button>
@@ -31,7 +36,13 @@ pub view FindDie(side: Side) {
   </div>
 }
 
-pub view DieList(side: Side, edit query: Query, partner: Pick? = none, left_out: DieId? = none, on.pick: DieId) {
+pub view DieList(
+  side: Side,
+  edit query: Query,
+  partner: Pick? = none,
+  left_out: DieId? = none,
+  on.pick: DieId,
+) {
   live rows = list_dies(cabinet.owned, side, @query, partner).filter(it => left_out != it.found.id)
   live first_close_by = @rows.find_where(it => it.found.closeness == :close_by)
 
@@ -65,6 +76,9 @@ pub view DieList(side: Side, edit query: Query, partner: Pick? = none, left_out:
     }
     view row(listed) { <DieRow row={listed}/> }
   </Combobox>
+
   // The combobox would only say this once something had been typed.
-  <p role="status">if @rows.is_empty() { "No die to show." }</p>
+  <p role="status">
+    if @rows.is_empty() { "No die to show." }
+  </p>
 }

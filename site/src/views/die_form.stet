@@ -82,8 +82,17 @@ view DieForm(
       </label>
       if @problem is some(problem) { <p class="problem" role="alert">{problem}</p> }
       <p>"Pick its telltale, and tap the penny where you see it."</p>
-      <MarkPicker side={side} flaw={@sketch.flaw} spot={@sketch.spot} is_compact={is_fresh} on.flaw={@sketch.flaw = value} on.spot={@sketch.spot = value}/>
-      if is_fresh { <Lookalikes side={side} flaw={@sketch.flaw} spot={@sketch.spot}/> }
+      <MarkPicker
+        side={side}
+        flaw={@sketch.flaw}
+        spot={@sketch.spot}
+        is_compact={is_fresh}
+        on.flaw={@sketch.flaw = value}
+        on.spot={@sketch.spot = value}
+      />
+      if is_fresh {
+        <Lookalikes side={side} flaw={@sketch.flaw} spot={@sketch.spot}/>
+      }
     </SheetBody>
     <div class="pair">
       <button type="button" on.click={sheets.close()}>"Cancel"</button>
@@ -102,7 +111,11 @@ view Lookalikes(side: Side, flaw: Flaw, spot: Spot) {
     sheets.close()
   }
 
-  if @rows.is_empty() { <p>"No {side.name} die has this mark yet."</p> } else { <h3>"Is it one of these?"</h3> }
+  if @rows.is_empty() {
+    <p>"No {side.name} die has this mark yet."</p>
+  } else {
+    <h3>"Is it one of these?"</h3>
+  }
   for row in @rows key Int(row.found.id) {
     <button type="button" class="lookalike" on.click={choose(row.found.id)}>
       <DieRow row={row}/>

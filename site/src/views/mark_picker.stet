@@ -26,7 +26,12 @@ pub view MarkPicker(
     </div>
     <div class="penny">
       <DieArt side={side} flaw={flaw} spot={spot}/>
-      <div class="spots" class.unmarked={flaw is none or spot is none} role="group" aria-label="Where it is">
+      <div
+        class="spots"
+        class.unmarked={flaw is none or spot is none}
+        role="group"
+        aria-label="Where it is"
+      >
         for choice in Spot.all {
           <button
             type="button"
