@@ -33,6 +33,17 @@ pub spec fn reaches_standing(all_dies: Map<DieId, Die>, id: DieId, side: Side, l
   reaches_standing(all_dies, next, side, limit - 1)
 }
 
+// Where a die's merges end, after visiting at most `limit` dies.
+pub spec fn end_of_merges(all_dies: Map<DieId, Die>, id: DieId, limit: Int) -> DieId {
+  claim every side: Side {
+    if reaches_standing(all_dies, id, side, limit) { stands(all_dies, result, side) }
+  }
+
+  if limit <= 0 { return id }
+  next = all_dies.get(id)?.merged_into else return id
+  end_of_merges(all_dies, next, limit - 1)
+}
+
 // A walk that visits more dies than there are has gone round a loop.
 pub fn leads_to_standing(all_dies: Map<DieId, Die>, start: DieId, side: Side) -> Bool {
   claim result == reaches_standing(all_dies, start, side, all_dies.size)

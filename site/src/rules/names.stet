@@ -63,10 +63,30 @@ pub fn read_name(typed: Str, owned: Collection, side: Side, renamed: DieId? = no
 
 // The dies that were merged into a standing one, and then those that had been merged into them.
 pub fn merged_dies(owned: Collection, kept: DieId) -> List<DieId> {
+  claim every id: DieId {
+    result.has(id)
+      == (owned.dies.get(id)?.merged_into is some(next) and (next == kept or result.has(next)))
+  }
+
   var direct = List<DieId>()
   for id, die in owned.dies {
+    invariant every other: DieId {
+      direct.has(other) == (not _rest.has(other) and owned.dies.get(other)?.merged_into == kept)
+    }
+
     if die.merged_into == kept { direct.push(id) }
   }
 
-  direct + direct.flat_map(id => merged_dies(owned, id))
+  var indirect = List<DieId>()
+  for at, id in direct {
+    invariant every other: DieId {
+      indirect.has(other)
+        == (owned.dies.get(other)?.merged_into is some(next)
+          and (direct[..at].has(next) or indirect.has(next)))
+    }
+
+    indirect += merged_dies(owned, id)
+  }
+
+  direct + indirect
 }
