@@ -33,6 +33,11 @@ pub fn examine(owned: Collection, arranged: [Ladder], front: Pick, back: Pick) -
   claim (result.headline == :duplicate) == not result.duplicates.is_empty()
   claim (result.headline == :bridge) == (judge(owned.coins, front, back) == :bridge)
 
+  // A list's rows are labeled from the same verdict and count.
+  claim result.headline == headline_for(judge(owned.coins, front, back))
+  claim result.duplicates.size
+    == owned.coins.count(coin => front is :known(a) and back is :known(b) and coin.joins(a, b))
+
   verdict = judge(owned.coins, front, back)
   duplicates =
     owned.coins.filter(it => front == :known(it.front.die) and back == :known(it.back.die))
