@@ -1,6 +1,6 @@
 // Which sheet is open over the diagram.
 import ../rules/collection { Collection }
-import ../rules/dies { DieId, Side, Sketch }
+import ../rules/dies { DieId, Pick, Side, Sketch }
 import ../rules/recognition { recognizes_coin, recognizes_die }
 import ./cabinet
 import ./hand
@@ -54,6 +54,8 @@ pub fn close_if_changed(seen: Collection) {
 }
 
 pub fn open(sheet: Sheet) {
+  claim never uses Storage
+
   cabinet.hide_notice()
   @requested = sheet
   taps.settle()
@@ -62,4 +64,13 @@ pub fn open(sheet: Sheet) {
 pub fn close() {
   @requested = none
   taps.settle()
+}
+
+// Puts a sheet's answer in the trial.
+pub fn pick(side: Side, picked: Pick) {
+  // Picking from a list leaves the collection untouched.
+  claim never uses Storage
+
+  hand.choose(side, picked)
+  close()
 }

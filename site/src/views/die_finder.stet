@@ -14,18 +14,13 @@ import ./sheet_parts { SheetBody }
 pub view FindDie(side: Side) {
   var query = Query {}
 
-  fn choose(id: DieId) {
-    hand.choose(side, :known(id))
-    sheets.close()
-  }
-
   <SheetBody title="Which {side.name} die is it?" lists_dies={true}>
     <p>"Pick a telltale, a spot on the penny, or both."</p>
     <DieList
       side={side}
       query={edit @query}
       partner={hand.trial.pick(side.other())}
-      on.pick={choose(value)}
+      on.pick={sheets.pick(side, :known(value))}
     />
   </SheetBody>
   <div class="pair">

@@ -12,17 +12,12 @@ import ./mark_picker { MarkPicker }
 import ./sheet_parts { SheetBody }
 
 pub view FreshDie(side: Side, start: Sketch) {
-  fn choose(telltale: Telltale) {
-    hand.choose(side, :fresh(telltale))
-    sheets.close()
-  }
-
   <DieForm
     title="A new {side.name} die"
     button="Try this die"
     side={side}
     start={start}
-    on.save={choose(value)}
+    on.save={sheets.pick(side, :fresh(value))}
   />
 }
 
@@ -106,18 +101,13 @@ view Lookalikes(side: Side, flaw: Flaw, spot: Spot) {
   live rows = list_dies(cabinet.owned, side, Query { flaw, spot }, hand.trial.pick(side.other()))
     .filter(row => row.found.closeness == :exact)
 
-  fn choose(id: DieId) {
-    hand.choose(side, :known(id))
-    sheets.close()
-  }
-
   if @rows.is_empty() {
     <p>"No {side.name} die has this mark yet."</p>
   } else {
     <h3>"Is it one of these?"</h3>
   }
   for row in @rows key Int(row.found.id) {
-    <button type="button" class="lookalike" on.click={choose(row.found.id)}>
+    <button type="button" class="lookalike" on.click={sheets.pick(side, :known(row.found.id))}>
       <DieRow row={row}/>
     </button>
   }
