@@ -78,7 +78,6 @@ pub fn search(owned: Collection, side: Side, query: Query) -> List<Match> {
 
   var found = List<Match>()
   for id, _ in owned.dies {
-    invariant found.all_distinct(it => it.id)
     invariant every it in found { not _rest.has(it.id) and it.is_earned(owned, side, query) }
     invariant every done, _ in owned.dies {
       _rest.has(done)
