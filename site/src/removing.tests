@@ -6,6 +6,7 @@ import ./helpers {
   totals,
 }
 import ./rules/changes { Change, apply }
+import ./rules/coins { Correction }
 import ./rules/dies { DieId, Telltale }
 import ./rules/sample { sample_collection }
 
@@ -55,7 +56,8 @@ test "a yes removes nothing if another tab has changed that coin in any way, hea
   expect tab.has_text(css(question), "Cracked crown + Hollow heart")
 
   change = each(
-    Change.write_note(1, "Keep"),
+    Change.correct(1, Correction { note: "Keep" }),
+    Change.correct(1, Correction { note: "Grandad's, worn smooth", front: long_curl }),
     Change.rename(cracked_crown, Telltale { name: "Squint" }),
     Change.rename(hollow_heart, Telltale { name: "Halo" }),
     Change.merge(cracked_crown, long_curl),

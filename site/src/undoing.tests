@@ -3,6 +3,7 @@ import json
 import test_tabs { BrowserTab, css, open_tab, wait }
 import ./helpers { add_die, begin_merge, open_die, press, totals, try_pair }
 import ./rules/changes { Change, apply }
+import ./rules/coins { Correction }
 import ./rules/collection { Collection }
 import ./rules/dies { DieId, Telltale }
 import ./rules/sample { sample_collection }
@@ -167,7 +168,7 @@ test "any change to a coin or a die goes ahead if another tab has changed someth
   tab = open_tab("/")
   for deed in Deed.all.filter(it => it != :start_series) {
     button = prepare(tab, deed)
-    change_unheard(tab, :write_note(1, deed.name))
+    change_unheard(tab, :correct(1, Correction { note: deed.name }))
     before = saved_text(tab)
     press(tab, [button])
     expect saved_text(tab) != before

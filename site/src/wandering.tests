@@ -3,6 +3,7 @@ import json
 import test_tabs { css, open_tab }
 import ./helpers { drawn_lines, press, text_of, totals, try_pair, verdict }
 import ./rules/changes { Change, apply }
+import ./rules/coins { Correction }
 import ./rules/collection { Collection }
 import ./rules/dies { DieId, Name, Pick, Telltale }
 import ./rules/sample { sample_collection }
@@ -13,6 +14,7 @@ type Step =
   | keep(Number, Number)
   | merge(Number, Number)
   | unmerge(Number)
+  | correct(Number, front: Number, back: Number)
   | remove_coin(Number)
   | remove_die(Number)
 
@@ -20,6 +22,7 @@ table change_for(step: Step) -> Change {
   :keep(front, back)   => :keep(:known(DieId(front)), :known(DieId(back)))
   :merge(gone, kept)   => :merge(DieId(gone), DieId(kept))
   :unmerge(id)         => :unmerge(DieId(id))
+  :correct(coin, a, b) => :correct(coin, Correction { note: "", front: DieId(a), back: DieId(b) })
   :remove_coin(number) => :remove_coin(number)
   :remove_die(id)      => :remove_die(DieId(id))
 }

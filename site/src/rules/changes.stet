@@ -1,5 +1,5 @@
 // Everything that the page can do to the collection.
-import ./coins { Coin, is_same_coin }
+import ./coins { Coin, Correction, is_same_coin }
 import ./collection { Collection, Refusal }
 import ./dies { DieId, Pick, Telltale, adds_no_namesakes }
 import ./outcomes
@@ -12,7 +12,7 @@ pub type Change =
   | merge(gone: DieId, kept: DieId)
   | unmerge(DieId)
   | remove_die(DieId)
-  | write_note(number: Int, note: Text)
+  | correct(number: Int, correction: Correction)
   | remove_coin(number: Int)
   | replace(Collection)
 
@@ -23,7 +23,8 @@ spec fn is_allowed(owned: Collection, change: Change) -> Bool {
     :merge(gone, kept) => outcomes.may_merge(owned, gone, kept)
     :unmerge(id) => outcomes.may_unmerge(owned, id)
     :remove_die(id) => outcomes.may_remove_die(owned, id)
-    :write_note(number, _) | :remove_coin(number) => outcomes.has_coin(owned, number)
+    :correct(number, correction) => outcomes.may_correct(owned, number, correction)
+    :remove_coin(number) => outcomes.has_coin(owned, number)
     :replace(_) => true
   }
 }
@@ -35,7 +36,7 @@ spec fn is_made(before: Collection, after: Collection, change: Change) -> Bool {
     :merge(gone, kept) => outcomes.merges(before, after, gone, kept)
     :unmerge(id) => outcomes.unmerges(before, after, id)
     :remove_die(id) => outcomes.removes_die(before, after, id)
-    :write_note(number, note) => outcomes.writes_note(before, after, number, note)
+    :correct(number, correction) => outcomes.corrects(before, after, number, correction)
     :remove_coin(number) => outcomes.removes_coin(before, after, number)
     :replace(other) => identical(after, other)
   }
@@ -57,7 +58,7 @@ pub fn apply(edit owned: Collection, change: Change) -> Text {
   }
 
   // Nor can keeping another coin, or writing a note.
-  claim if change is :keep(_, _) | :write_note(_, _) {
+  claim if change is :keep(_, _) | :correct(_, Correction { front: none, back: none, .. }) {
     every at, coin in old owned.coins {
       is_same_coin(Coin { ..owned.coins[at], note: coin.note }, coin)
     }
@@ -85,9 +86,13 @@ pub fn apply(edit owned: Collection, change: Change) -> Text {
       "Made {owned.name(id)} its own die again."
     }
     :remove_die(id) => "Removed {owned.remove_die(id).telltale.name}."
-    :write_note(number, note) => {
-      owned.write_note(number, note)
-      "Saved the note on coin No. {number}."
+    :correct(number, correction) => {
+      coin = owned.correct(number, correction)
+      if correction.front is none and correction.back is none {
+        return "Saved the note on coin No. {number}."
+      }
+
+      "Saved coin No. {number} as {owned.name(coin.front.die)} + {owned.name(coin.back.die)}."
     }
     :remove_coin(number) => {
       owned.remove_coin(number)
@@ -114,14 +119,14 @@ pub fn apply_as_seen(edit owned: Collection, seen: Collection, change: Change) -
   claim if identical(seen, old owned) { succeeds == is_allowed(old owned, change) }
 
   // No note is written over, or removed with its coin, unless it's the one that was seen.
-  claim if succeeds and change is :write_note(number, _) | :remove_coin(number) {
+  claim if succeeds and change is :correct(number, _) | :remove_coin(number) {
     any coin in old owned.coins {
       coin.number == number and (any was in seen.coins { is_same_coin(was, coin) })
     }
   }
 
   // Its dies have to be as they were seen, too.
-  claim if succeeds and change is :write_note(number, _) | :remove_coin(number) {
+  claim if succeeds and change is :correct(number, _) | :remove_coin(number) {
     recognizes_coin(seen, old owned, number)
   }
 
@@ -139,7 +144,9 @@ fn means_the_same(seen: Collection, now: Collection, change: Change) -> Bool {
     :keep(front, back) => recognizes_pick(seen, now, front) and recognizes_pick(seen, now, back)
     :merge(gone, kept) => recognizes_die(seen, now, gone) and recognizes_die(seen, now, kept)
     :rename(id, _) | :unmerge(id) | :remove_die(id) => recognizes_die(seen, now, id)
-    :write_note(number, _) => recognizes_coin(seen, now, number)
+    :correct(number, correction) => recognizes_coin(seen, now, number)
+      and (if correction.front is some(id) { recognizes_die(seen, now, id) } else { true })
+      and (if correction.back is some(id) { recognizes_die(seen, now, id) } else { true })
     :remove_coin(number) => recognizes_coin(seen, now, number) and is_unmoved(seen, now, number)
     :replace(_) => seen == now
   }

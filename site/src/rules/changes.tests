@@ -17,9 +17,10 @@ type Step =
   | keep(front: Choice?, back: Choice?)
   | merge(Side, Choice, Choice)
   | unmerge(Choice)
+  | correct(Choice, front: Choice?, back: Choice?)
   | remove_coin(Choice)
 
-// The model's coins never move. Where one is now is found by following its dies' merges.
+// No merge moves the model's coins. Where one is now is found by following its dies' merges.
 data ModelDie { side: Side, name: Text, twin: DieId? = none }
 data ModelCoin { number: Int, front: DieId, back: DieId }
 data Model { dies: Map<DieId, ModelDie> = Map(), coins: List<ModelCoin> = [] }
@@ -83,6 +84,16 @@ fn take_step(edit owned: Collection, edit model: Model, step: Step) {
       id = choose(model.dies.keys().filter(it => model.holder(it) != it), choice) else return
       _ = apply(edit owned, :unmerge(id))
       model.dies[id].twin = none
+    }
+    :correct(choice, front_choice, back_choice) => {
+      if model.coins.is_empty() { return }
+      at = choice % model.coins.size
+      front = choose(model.standing(:front), front_choice)
+      back = choose(model.standing(:back), back_choice)
+      _ = apply(edit owned, :correct(model.coins[at].number, Correction { note: "", front, back }))
+      (had_front, had_back) = model.pairs()[at]
+      if front is some(id) and id != had_front { model.coins[at].front = id }
+      if back is some(id) and id != had_back { model.coins[at].back = id }
     }
     :remove_coin(choice) => {
       number = choose(model.coins.map(coin => coin.number), choice) else return

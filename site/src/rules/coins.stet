@@ -16,6 +16,14 @@ fn Face.unmerged(self, restored: DieId) -> Face {
   Face { die: restored, earlier: @earlier[..at] }
 }
 
+// Another die takes the place of the original one, so the face has no merges left to undo.
+fn Face.corrected(self, pick: DieId?) -> Face {
+  if pick is some(id) and id != @die { Face { die: id } } else { self }
+}
+
+// What a coin's sheet saves. A side with no pick stays as it is.
+pub data Correction { note: Text, front: DieId? = none, back: DieId? = none }
+
 pub data Coin { key number: Int, front: Face, back: Face, note: Text = "" }
 pub Coin is Json
 
@@ -42,6 +50,15 @@ pub fn Coin.merged(self, gone: DieId, kept: DieId) -> Coin {
 
 pub fn Coin.unmerged(self, restored: DieId) -> Coin {
   Coin { ..self, front: @front.unmerged(restored), back: @back.unmerged(restored) }
+}
+
+pub fn Coin.corrected(self, correction: Correction) -> Coin {
+  Coin {
+    ..self,
+    front: @front.corrected(correction.front),
+    back: @back.corrected(correction.back),
+    note: correction.note,
+  }
 }
 
 // What makes a coin the same coin, wherever merges have moved it.

@@ -1,6 +1,6 @@
 // The collection, and every way in which it can change.
 import json { Json }
-import ./coins { Coin, Face, has_returned, is_same_coin }
+import ./coins { Coin, Correction, Face, has_returned, is_same_coin }
 import ./dies { Die, DieId, Pick, Side, Telltale, adds_no_namesakes, name_key }
 import ./merges { fits, has_followed_merges, leads_to_standing, stands, still_lead_to_standing }
 import ./outcomes
@@ -229,13 +229,24 @@ pub proof fn no_coin_is_stranded(owned: Collection) {
   }
 }
 
+pub fn Collection.correct(edit self, number: Int, correction: Correction) -> ignorable Coin {
+  claim succeeds == outcomes.may_correct(old self, number, correction)
+  claim if fails { identical(self, old self) }
+  claim if succeeds { outcomes.corrects(old self, self, number, correction) }
+
+  at = @coins.find_where(coin => coin.number == number) else fail Refusal.no_such_coin
+  if correction.front is some(id) and not @has_standing(id, :front) { fail Refusal.no_such_die }
+  if correction.back is some(id) and not @has_standing(id, :back) { fail Refusal.no_such_die }
+  @coins[at] = @coins[at].corrected(correction)
+  @coins[at]
+}
+
 pub fn Collection.write_note(edit self, number: Int, note: Str) {
   claim succeeds == outcomes.has_coin(old self, number)
   claim if fails { identical(self, old self) }
   claim if succeeds { outcomes.writes_note(old self, self, number, note) }
 
-  at = @coins.find_where(coin => coin.number == number) else fail Refusal.no_such_coin
-  @coins[at].note = note
+  @correct(number, Correction { note })
 }
 
 pub fn Collection.remove_coin(edit self, number: Int) {

@@ -98,6 +98,32 @@ test "a die that holds a merged one can't be removed, even with no coins" {
   expect collection.remove_die(crown) fails Refusal.die_in_use
 }
 
+test "a coin is only corrected to a die on that side of the diagram, or else not even noted" {
+  var collection = two_coins()
+  collection.merge(curl, crown)
+  before = copy collection
+  correction = each(
+    Correction { note: "Bent", front: cross },
+    Correction { note: "Bent", front: curl },
+    Correction { note: "Bent", front: DieId(9) },
+    Correction { note: "Bent", front: crown, back: crown },
+  )
+  expect collection.correct(1, correction) fails Refusal.no_such_die
+  expect collection.correct(3, Correction { note: "Bent" }) fails Refusal.no_such_coin
+  expect collection == before
+}
+
+test "undoing a merge takes a coin back, unless that side has been given another die" {
+  var collection = two_coins()
+  third = collection.keep(fresh("Eye"), fresh("Halo"))
+  (eye, halo) = (third.front.die, third.back.die)
+  collection.merge(curl, crown)
+  (front, ends_on) = each<(DieId?, DieId)>((none, curl), (crown, curl), (eye, eye))
+  collection.correct(2, Correction { note: "", front, back: halo })
+  collection.unmerge(curl)
+  expect pairs(collection) == [(crown, cross), (ends_on, halo), (eye, halo)]
+}
+
 // This is how the first release saved Eye merged into Curl, and then Curl into Crown.
 const first_release_text = [
   `{"series":"Test pennies","dies":[`,

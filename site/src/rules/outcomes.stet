@@ -1,6 +1,6 @@
 // What each change does, and all that it leaves alone. These are written apart from the code that
 // makes the changes, which is proved to agree with them.
-import ./coins { Coin, Face, has_returned, is_same_coin }
+import ./coins { Coin, Correction, Face, has_returned, is_same_coin }
 import ./collection { Collection }
 import ./dies { Die, DieId, Pick, Side, Telltale }
 
@@ -113,6 +113,37 @@ pub spec fn removes_die(before: Collection, after: Collection, id: DieId) -> Boo
 
 pub spec fn has_coin(owned: Collection, number: Int) -> Bool {
   any coin in owned.coins { coin.number == number }
+}
+
+pub spec fn may_correct(owned: Collection, number: Int, correction: Correction) -> Bool {
+  has_coin(owned, number)
+    and (if correction.front is some(id) { may_pick(owned, :known(id), :front) })
+    and (if correction.back is some(id) { may_pick(owned, :known(id), :back) })
+}
+
+pub spec fn corrects(
+  before: Collection,
+  after: Collection,
+  number: Int,
+  correction: Correction,
+) -> Bool {
+  identical(after.dies, before.dies)
+    and after.coins.size == before.coins.size
+    and (every at, coin in before.coins {
+      if coin.number == number {
+        after.coins[at].number == number
+          and after.coins[at].note == correction.note
+          and is_put_right(coin.front, after.coins[at].front, correction.front)
+          and is_put_right(coin.back, after.coins[at].back, correction.back)
+      } else {
+        after.coins[at] == coin
+      }
+    })
+}
+
+spec fn is_put_right(before: Face, after: Face, pick: DieId?) -> Bool {
+  if pick is none or pick == before.die { return after == before }
+  pick == after.die and after.earlier.is_empty()
 }
 
 pub spec fn writes_note(before: Collection, after: Collection, number: Int, note: Str) -> Bool {

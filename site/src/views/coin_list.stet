@@ -3,6 +3,7 @@ import fields
 import icons { Icon }
 import extra/data_table
 import widgets/dialog
+import ../rules/coins { Correction }
 import ../state/cabinet
 import ../state/sheets
 import ../state/taps
@@ -62,7 +63,7 @@ pub view CoinSheet(number: Int) {
 
   fn save() {
     sheets.open(:coins)
-    _ = cabinet.make(:write_note(number, @note.trim()))
+    _ = cabinet.make(:correct(number, Correction { note: @note.trim() }))
   }
 
   // As a task, this takes its question with it if another tab's change closes the sheet.
