@@ -13,7 +13,7 @@ test "a double tap on a coin's pencil opens that coin, and doesn't remove it" {
   expect tab.is_visible("Coin No. 1")
 }
 
-type Errand = keep | merge | remove_coin | start_series
+type Errand = keep | merge | correct | remove_coin | start_series
 
 fn taps_for(errand: Errand) -> List<Text> {
   match errand {
@@ -42,6 +42,15 @@ fn taps_for(errand: Errand) -> List<Text> {
       "Save",
       "Dismiss",
     ]
+    :correct => [
+      "My coins",
+      "Edit coin 12",
+      "Change back",
+      "Cancel",
+      "Change front",
+      css("[role=option]", showing: "Collar cross"),
+      "Save",
+    ]
     :remove_coin => [
       "My coins", "Edit coin 12", "Cancel", "Edit coin 5", "Remove this coin", "Leave it",
       "Remove this coin", "Remove it", "Done", "Close notice", "Front: Ring nose", "Edit Ring nose",
@@ -57,7 +66,7 @@ fn is_toggle(target: Str) -> Bool { target == "More" or target.starts_with("Fron
 test "two quick taps on a button do just what one does" {
   set_time_limit(300s)
   (width, height) = each((390, 700), (640, 360))
-  errand = each(Errand.keep, Errand.merge, Errand.remove_coin, Errand.start_series)
+  errand = each(Errand.keep, Errand.merge, Errand.correct, Errand.remove_coin, Errand.start_series)
   steady = open_phone(width: width, height: height)
   shaky = open_phone(width: width, height: height, browser: "shaky")
   for target in taps_for(errand) {

@@ -62,6 +62,21 @@ pub fn tap(tab: BrowserTab, target: Str, times: Int) {
   wait(600ms)
 }
 
+pub fn tap_beside(tab: BrowserTab, dialog: Str = "dialog") {
+  // A test can only point outside an element by dragging out of it.
+  tab.hover(css("{dialog} h2"))
+  tab.pointer_down()
+  tab.point_at(css(dialog), 180.0, -30.0)
+  tab.pointer_up()
+  expect has_sheet(tab)
+
+  tab.pointer_down()
+  tab.pointer_up()
+  wait(400ms)
+}
+
+pub fn has_sheet(tab: BrowserTab) -> Bool { tab.count(css("dialog")) > 0 }
+
 pub fn try_pair(tab: BrowserTab, front: Str, back: Str) {
   press(tab, ["Front: {front}", "Back: {back}"])
 }

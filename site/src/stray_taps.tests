@@ -1,23 +1,11 @@
 // A tap beside a sheet closes it, unless that would lose something. These run in Chromium.
 import test_tabs { BrowserTab, css, wait }
-import ./helpers { add_die, begin_merge, chosen, listed, open_die, open_phone, press, try_pair }
-
-with test_tabs
-
-fn tap_beside(tab: BrowserTab, dialog: Str = "dialog") {
-  // A test can only point outside an element by dragging out of it.
-  tab.hover(css("{dialog} h2"))
-  tab.pointer_down()
-  tab.point_at(css(dialog), 180.0, -30.0)
-  tab.pointer_up()
-  expect has_sheet(tab)
-
-  tab.pointer_down()
-  tab.pointer_up()
-  wait(400ms)
+import ./helpers {
+  add_die, begin_merge, chosen, has_sheet, listed, open_die, open_phone, press, tap_beside,
+  try_pair,
 }
 
-fn has_sheet(tab: BrowserTab) -> Bool { tab.count(css("dialog")) > 0 }
+with test_tabs
 
 test "a tap beside a coin's sheet closes it, until a note is typed" {
   set_time_limit(120s)

@@ -25,7 +25,16 @@ fn change_unheard(tab: BrowserTab, change: Change) {
 }
 
 // In this order, each has something to act on.
-type Deed = keep | rename | merge | unmerge | write_note | remove_coin | remove_die | start_series
+type Deed =
+  | keep
+  | rename
+  | merge
+  | unmerge
+  | write_note
+  | correct
+  | remove_coin
+  | remove_die
+  | start_series
 
 // Takes every step but the last, and returns the button for that.
 fn prepare(tab: BrowserTab, deed: Deed) -> Text {
@@ -52,6 +61,10 @@ fn prepare(tab: BrowserTab, deed: Deed) -> Text {
     :write_note => {
       press(tab, ["Dismiss", "My coins", "Edit coin 13"])
       tab.type("Note", "Holed")
+      "Save"
+    }
+    :correct => {
+      press(tab, ["Edit coin 13", "Change back", css("[role=option] strong", text: "Rim crack")])
       "Save"
     }
     :remove_coin => {

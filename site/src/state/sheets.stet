@@ -1,4 +1,5 @@
 // Which sheet is open over the diagram.
+import ../rules/coins { Correction }
 import ../rules/collection { Collection }
 import ../rules/dies { DieId, Pick, Side, Sketch }
 import ../rules/recognition { recognizes_coin, recognizes_die }
@@ -14,7 +15,8 @@ pub type Sheet =
   | find_twin(Side, DieId)
   | merge(Side, DieId, DieId)
   | coins
-  | coin(number: Int)
+  | coin(number: Int, draft: Correction)
+  | change_die(number: Int, draft: Correction, side: Side)
   | duplicates
   | new_series
   | backup
@@ -26,7 +28,7 @@ live is_stale = match @requested {
   some(:die(side, id) | :rename(side, id) | :find_twin(side, id)) =>
     not cabinet.owned.has_standing(id, side)
   some(:merge(_, first, second)) => not cabinet.owned.can_merge(first, second)
-  some(:coin(number)) => not cabinet.owned.coins.any(coin => coin.number == number)
+  some(:coin(number, _) | :change_die(number, _, _)) => not cabinet.owned.coins.any(coin => coin.number == number)
   some(:duplicates) => hand.finding?.headline != :duplicate
   else => false
 }
@@ -46,7 +48,7 @@ pub fn close_if_changed(seen: Collection) {
       recognizes_die(seen, cabinet.owned, id)
     some(:merge(_, first, second)) =>
       [first, second].all(id => recognizes_die(seen, cabinet.owned, id))
-    some(:coin(number)) => recognizes_coin(seen, cabinet.owned, number)
+    some(:coin(number, _) | :change_die(number, _, _)) => recognizes_coin(seen, cabinet.owned, number)
     else => true
   }
 
@@ -64,6 +66,23 @@ pub fn open(sheet: Sheet) {
 pub fn close() {
   @requested = none
   taps.settle()
+}
+
+// A search that was opened from a coin's sheet returns there.
+pub fn leave() {
+  claim never uses Storage
+
+  if @requested is some(:change_die(number, draft, _)) { open(:coin(number, draft)) } else { close() }
+}
+
+// Picking the coin's own die lets go of any other, and so leaves that side as it is.
+pub fn pick_for_coin(id: DieId) {
+  // The collection is untouched until Save.
+  claim never uses Storage
+
+  some(:change_die(number, draft, side)) = @requested else return
+  is_own = cabinet.owned.coins.any(coin => coin.number == number and coin.die(side) == id)
+  open(:coin(number, draft.picking(side, if is_own { none } else { id })))
 }
 
 // Puts a sheet's answer in the trial.

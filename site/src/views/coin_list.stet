@@ -1,9 +1,10 @@
-// Every coin that's owned, and the sheet for noting or removing one.
+// Every coin that's owned, and the sheet for noting, correcting or removing one.
 import fields
 import icons { Icon }
 import extra/data_table
 import widgets/dialog
 import ../rules/coins { Correction }
+import ../rules/dies { Side }
 import ../state/cabinet
 import ../state/sheets
 import ../state/taps
@@ -44,7 +45,7 @@ pub view CoinList() {
           }
           else => <button
             aria-label="Edit coin {row.number}"
-            on.click={sheets.open(:coin(row.number))}
+            on.click={sheets.open(:coin(row.number, Correction { note: row.note }))}
           >
             <Icon name={icons.pencil}/>
           </button>
@@ -56,14 +57,14 @@ pub view CoinList() {
   <div class="pair"><button class="primary" on.click={sheets.close()}>"Done"</button></div>
 }
 
-pub view CoinSheet(number: Int) {
+pub view CoinSheet(number: Int, draft: Correction) {
   live found = cabinet.owned.coins.first_where(it => it.number == number)
-  var note: Text = @found?.note else ""
+  var note = draft.note
   var is_asking = false
 
   fn save() {
     sheets.open(:coins)
-    _ = cabinet.make(:correct(number, Correction { note: @note.trim() }))
+    _ = cabinet.make(:correct(number, Correction { ..draft, note: @note.trim() }))
   }
 
   // As a task, this takes its question with it if another tab's change closes the sheet.
@@ -75,11 +76,19 @@ pub view CoinSheet(number: Int) {
   }
 
   coin = @found else return
+  typed = Correction { ..draft, note: @note }
+  shown = coin.corrected(typed)
 
-  <form class.edited={@note != coin.note} on.submit={save()}>
+  <form class.edited={shown != coin} on.submit={save()}>
     <SheetBody title="Coin No. {number}">
-      <DieSummary id={coin.front.die}/>
-      <DieSummary id={coin.back.die}/>
+      for side in Side.all {
+        <div class="face">
+          <DieSummary id={shown.die(side)}/>
+          <button type="button" on.click={sheets.open(:change_die(number, typed, side))}>
+            "Change {side.name}"
+          </button>
+        </div>
+      }
       <label>
         "Note" <input autocomplete="off" placeholder="Condition, price, dealer" value={edit @note}/>
       </label>

@@ -31,6 +31,17 @@ pub view FindDie(side: Side) {
   </div>
 }
 
+// Finds the die that a coin should have been kept with.
+pub view ChangeDie(side: Side) {
+  var query = Query {}
+
+  <SheetBody title="Which {side.name} die is it?" lists_dies={true}>
+    <p>"Pick a telltale, a spot on the penny, or both."</p>
+    <DieList side={side} query={edit @query} on.pick={sheets.pick_for_coin(value)}/>
+  </SheetBody>
+  <div class="pair"><button on.click={sheets.leave()}>"Cancel"</button></div>
+}
+
 pub view DieList(
   side: Side,
   edit query: Query,

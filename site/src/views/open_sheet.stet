@@ -2,7 +2,7 @@
 import widgets/dialog
 import ../state/sheets
 import ./coin_list { CoinList, CoinSheet }
-import ./die_finder { FindDie }
+import ./die_finder { ChangeDie, FindDie }
 import ./die_form { FreshDie, RenameDie }
 import ./die_sheet { DieSheet }
 import ./duplicates { DuplicatesSheet }
@@ -12,7 +12,7 @@ import ./series { Backup, NewSeries }
 pub view OpenSheet() {
   sheet = sheets.current else return
 
-  <dialog.Sheet side={:bottom} aria-labelledby="sheet-title" on.close={sheets.close()}>
+  <dialog.Sheet side={:bottom} aria-labelledby="sheet-title" on.close={sheets.leave()}>
     match sheet {
       :find_die(side) => <FindDie side={side}/>
       :fresh_die(side, start) => <FreshDie side={side} start={start}/>
@@ -21,7 +21,8 @@ pub view OpenSheet() {
       :find_twin(side, id) => <FindTwin side={side} id={id}/>
       :merge(side, first, second) => <ConfirmMerge side={side} first={first} second={second}/>
       :coins => <CoinList/>
-      :coin(number) => <CoinSheet number={number}/>
+      :coin(number, draft) => <CoinSheet number={number} draft={draft}/>
+      :change_die(_, _, side) => <ChangeDie side={side}/>
       :duplicates => <DuplicatesSheet/>
       :new_series => <NewSeries/>
       :backup => <Backup/>
