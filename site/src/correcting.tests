@@ -2,12 +2,22 @@
 import json
 import test_tabs { BrowserTab, css, open_tab, wait }
 import ./helpers {
-  begin_merge, drawn_lines, has_sheet, listed, open_die, open_small_phone, press, sample_lines,
-  tap_beside, text_of, totals, try_pair, verdict,
+  begin_merge, drawn_lines, has_sheet, listed, open_die, open_small_phone, press, rename_die,
+  sample_lines, tap_beside, text_of, totals, try_pair, verdict,
 }
+import ./rules/changes { Change, apply }
+import ./rules/coins { Correction }
+import ./rules/collection { Collection }
+import ./rules/dies { DieId, Telltale }
 import ./rules/sample { sample_collection }
 
 with test_tabs
+
+const refusal = "That can't be done, since the collection has changed."
+
+const ring_nose = DieId(8)
+const chipped_crown = DieId(9)
+const collar_cross = DieId(13)
 
 fn open_coin(number: Int) -> BrowserTab {
   tab = open_small_phone()
@@ -175,4 +185,83 @@ test "Remove this coin asks about the saved dies, and a no keeps the pick" {
   expect text_of(tab, "dialog.confirm p") == "Long curl + Low moon, with no note."
   press(tab, ["Leave it"])
   expect sheet(tab) == "Long curl | Rim crack | "
+}
+
+test "a pick that another tab renames is let go, and the note can still be saved" {
+  set_time_limit(120s)
+  (tab, other) = (open_coin(5), open_tab("/"))
+  tab.type("Note", "Checked")
+  change(tab, "front", "Collar cross")
+  rename_die(other, "Front", "Collar cross", "Neck cross")
+  expect sheet(tab) == "Ring nose | Stray pellet | Checked"
+  press(tab, ["Save", "Done"])
+  try_pair(tab, "Ring nose", "Stray pellet")
+  expect verdict(tab) == "Duplicate | You own 1 of this pair: No. 5 (Checked)."
+}
+
+// Returns what's then saved.
+fn change_elsewhere(tab: BrowserTab, changes: [Change], is_heard: Bool = true) -> Text {
+  var elsewhere = json.decode<Collection>(saved(tab) else json.encode(sample_collection()))
+  for it in changes { _ = apply(edit elsewhere, it) }
+  tab.store(:unsent, "collection", json.encode(elsewhere), is_heard: is_heard)
+  json.encode(elsewhere)
+}
+
+type Timing = on_sheet | in_search | unheard
+
+test "only that pick is let go, however its die changes and whenever this tab finds out" {
+  set_time_limit(120s)
+  tab = open_coin(5)
+  change(tab, "front", "Collar cross")
+  change(tab, "back", "Low moon")
+  tab.type("Note", "Checked")
+  timing = each(Timing.on_sheet, Timing.in_search, Timing.unheard)
+  if timing == :in_search { press(tab, ["Change back"]) }
+  changes = each<List<Change>>(
+    [:rename(collar_cross, Telltale { name: "Collar cross", flaw: :cross, spot: :left })],
+    [:merge(gone: collar_cross, kept: chipped_crown)],
+    [:remove_coin(11), :remove_die(collar_cross)],
+  )
+  theirs = change_elsewhere(tab, changes, is_heard: timing != :unheard)
+  if timing == :in_search { press(tab, ["Cancel"]) }
+  if timing == :unheard { press(tab, ["Save"]) }
+  expect tab.is_visible(refusal) == (timing == :unheard) and saved(tab) == theirs
+  expect sheet(tab) == "Ring nose | Low moon | Checked"
+
+  press(tab, ["Save", "Edit coin 5"])
+  expect sheet(tab) == "Ring nose | Low moon | Checked" and saved(tab) != theirs
+}
+
+test "a pick outlasts another tab's change to something else, even a merge that moves the coin" {
+  set_time_limit(120s)
+  tab = open_coin(5)
+  change(tab, "front", "Collar cross")
+  changes: List<Change> = [
+    :correct(1, Correction { note: "Sold" }),
+    :merge(ring_nose, chipped_crown),
+  ]
+  _ = change_elsewhere(tab, changes, is_heard: each(true, false))
+  press(tab, ["Save", "Edit coin 5"])
+  expect sheet(tab) == "Collar cross | Stray pellet | Sharp portrait"
+  press(tab, ["Cancel", "Edit coin 1"])
+  expect tab.value("Note") == "Sold"
+}
+
+test "a correction never overwrites another tab's, nor brings back a coin that it removed" {
+  set_time_limit(120s)
+  tab = open_coin(5)
+  change(tab, "front", "Collar cross")
+  timing = each(Timing.on_sheet, Timing.in_search, Timing.unheard)
+  if timing == :in_search { press(tab, ["Change back"]) }
+  correction = Correction { note: "Sharp portrait", front: chipped_crown }
+  rival = each(Change.correct(5, correction), Change.remove_coin(5))
+  theirs = change_elsewhere(tab, [rival], is_heard: timing != :unheard)
+  if timing == :unheard {
+    press(tab, ["Save"])
+    expect tab.is_visible(refusal) and text_of(tab, "dialog h2") == "My coins"
+  } else {
+    expect not has_sheet(tab)
+  }
+
+  expect saved(tab) == theirs
 }

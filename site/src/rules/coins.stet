@@ -24,6 +24,10 @@ fn Face.corrected(self, pick: DieId?) -> Face {
 // What a coin's sheet saves. A side with no pick stays as it is.
 pub data Correction { note: Text, front: DieId? = none, back: DieId? = none }
 
+pub fn Correction.pick(self, side: Side) -> DieId? {
+  if side == :front { @front } else { @back }
+}
+
 pub fn Correction.picking(self, side: Side, id: DieId?) -> Correction {
   if side == :front { Correction { ..self, front: id } } else { Correction { ..self, back: id } }
 }

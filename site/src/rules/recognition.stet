@@ -1,7 +1,8 @@
 // A number can come to mean another die or coin, if another tab restores a backup, starts a series
 // or undoes a coin. These compare what was seen under a number with what's there now.
+import ./coins { Correction }
 import ./collection { Collection }
-import ./dies { DieId, Pick }
+import ./dies { DieId, Pick, Side }
 
 pub fn recognizes_die(seen: Collection, now: Collection, id: DieId) -> Bool {
   // A die is never taken for one with another name, flaw or spot.
@@ -40,6 +41,31 @@ pub fn recognizes_coin(seen: Collection, now: Collection, number: Int) -> Bool {
     and recognizes_die(seen, now, back)
     and recognizes_die(seen, now, was.front.die)
     and recognizes_die(seen, now, was.back.die)
+}
+
+// Lets go of any pick whose die has changed, or has left the diagram.
+pub fn without_changed_picks(seen: Collection, now: Collection, draft: Correction) -> Correction {
+  claim result.note == draft.note
+  claim every side: Side {
+    if draft.pick(side) is some(id)
+        and recognizes_die(seen, now, id)
+        and now.has_standing(id, side) {
+      result.pick(side) == id
+    } else {
+      result.pick(side) is none
+    }
+  }
+
+  Correction {
+    ..draft,
+    front: unchanged_pick(seen, now, draft, :front),
+    back: unchanged_pick(seen, now, draft, :back),
+  }
+}
+
+fn unchanged_pick(seen: Collection, now: Collection, draft: Correction, side: Side) -> DieId? {
+  id = try draft.pick(side)
+  if recognizes_die(seen, now, id) and now.has_standing(id, side) { id } else { none }
 }
 
 // A coin is still recognized when a merge moves it, though its dies then have other names.

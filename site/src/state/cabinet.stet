@@ -119,6 +119,7 @@ fn catch_up() {
   hide_notice()
 
   hand.let_go_of_changed_dies(@last_seen)
+  sheets.let_go_of_changed_dies(@last_seen)
   sheets.close_if_changed(@last_seen)
   @last_seen = @owned
 }

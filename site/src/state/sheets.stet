@@ -2,7 +2,7 @@
 import ../rules/coins { Correction }
 import ../rules/collection { Collection }
 import ../rules/dies { DieId, Pick, Side, Sketch }
-import ../rules/recognition { recognizes_coin, recognizes_die }
+import ../rules/recognition { recognizes_coin, recognizes_die, without_changed_picks }
 import ./cabinet
 import ./hand
 import ./taps
@@ -28,7 +28,8 @@ live is_stale = match @requested {
   some(:die(side, id) | :rename(side, id) | :find_twin(side, id)) =>
     not cabinet.owned.has_standing(id, side)
   some(:merge(_, first, second)) => not cabinet.owned.can_merge(first, second)
-  some(:coin(number, _) | :change_die(number, _, _)) => not cabinet.owned.coins.any(coin => coin.number == number)
+  some(:coin(number, _) | :change_die(number, _, _)) =>
+    not cabinet.owned.coins.any(coin => coin.number == number)
   some(:duplicates) => hand.finding?.headline != :duplicate
   else => false
 }
@@ -48,11 +49,19 @@ pub fn close_if_changed(seen: Collection) {
       recognizes_die(seen, cabinet.owned, id)
     some(:merge(_, first, second)) =>
       [first, second].all(id => recognizes_die(seen, cabinet.owned, id))
-    some(:coin(number, _) | :change_die(number, _, _)) => recognizes_coin(seen, cabinet.owned, number)
+    some(:coin(number, _) | :change_die(number, _, _)) =>
+      recognizes_coin(seen, cabinet.owned, number)
     else => true
   }
 
   if not is_recognized { close() }
+}
+
+pub fn let_go_of_changed_dies(seen: Collection) {
+  now = copy cabinet.owned
+  if edit @requested is some(:coin(_, draft) | :change_die(_, draft, _)) {
+    draft = without_changed_picks(seen, now, draft)
+  }
 }
 
 pub fn open(sheet: Sheet) {
@@ -72,7 +81,11 @@ pub fn close() {
 pub fn leave() {
   claim never uses Storage
 
-  if @requested is some(:change_die(number, draft, _)) { open(:coin(number, draft)) } else { close() }
+  if @requested is some(:change_die(number, draft, _)) {
+    open(:coin(number, draft))
+  } else {
+    close()
+  }
 }
 
 // Picking the coin's own die lets go of any other, and so leaves that side as it is.
@@ -83,6 +96,14 @@ pub fn pick_for_coin(id: DieId) {
   some(:change_die(number, draft, side)) = @requested else return
   is_own = cabinet.owned.coins.any(coin => coin.number == number and coin.die(side) == id)
   open(:coin(number, draft.picking(side, if is_own { none } else { id })))
+}
+
+pub fn save_coin(number: Int, correction: Correction) {
+  is_saved = cabinet.make(:correct(number, correction))
+
+  // If just a pick has been let go, the sheet stays, to try again. `open` would hide the notice.
+  if is_saved or @current is none { @requested = :coins }
+  taps.settle()
 }
 
 // Puts a sheet's answer in the trial.

@@ -63,8 +63,7 @@ pub view CoinSheet(number: Int, draft: Correction) {
   var is_asking = false
 
   fn save() {
-    sheets.open(:coins)
-    _ = cabinet.make(:correct(number, Correction { ..draft, note: @note.trim() }))
+    sheets.save_coin(number, Correction { ..draft, note: @note.trim() })
   }
 
   // As a task, this takes its question with it if another tab's change closes the sheet.
