@@ -3,7 +3,7 @@ import json
 import test_tabs { BrowserTab, css, wait }
 import ./helpers {
   begin_merge, draw_text, encloses, expect_each_encloses, expect_line_joins_picks, expect_on_screen,
-  open_phone, press, rename_die, screens, seed_count, text_of, try_pair,
+  expect_thumb_sized, open_phone, press, rename_die, screens, seed_count, text_of, try_pair,
 }
 import ./rules/dies { Name, Pick, Telltale }
 import ./rules/names { read_name }
@@ -80,6 +80,39 @@ test "the widest name fits the sheets and the notices" {
   expect not tab.overflows_horizontally(css(".sheet-body, .choice"))
   press(tab, ["Cancel", "Dismiss", "My coins"])
   expect not tab.overflows_horizontally(css(".sheet-body, .coins"))
+}
+
+test "the widest names show whole as a coin is corrected, clear of buttons that fit a thumb" {
+  set_time_limit(120s)
+  var owned = sample_collection()
+  widest: Name = "WWWWWWWWWWWWWWWWWWWWWWWWWWWW"
+  owned.rename(owned.coins[0].front.die, Telltale { name: widest })
+  owned.rename(owned.coins[1].back.die, Telltale { name: widest })
+  tab = open_phone(width: 360, height: 640)
+  tab.store(:unsent, "collection", json.encode(owned))
+  press(tab, ["My coins", "Edit coin 1", "Change back"])
+  expect_each_encloses(tab, "[role=option]", "strong")
+  press(tab, [css("[role=option] strong", text: widest)])
+  for part in tab.bounding_boxes(css(".face")) {
+    expect encloses(tab.bounding_box(css(".sheet-body")), part)
+  }
+
+  for (width, height) in screens {
+    tab.resize(width, height)
+    expect not tab.overflows_horizontally(css(".sheet-body, .face, .face strong, .face button"))
+    expect_thumb_sized(tab, "dialog button")
+    expect_on_screen(tab, "form > .pair button")
+    for part in ["strong", "button"] { expect_each_encloses(tab, ".face", part) }
+    for button in tab.bounding_boxes(css(".face button")) {
+      expect not tab.bounding_boxes(css(".face strong")).any(name => name.overlaps(button))
+    }
+  }
+
+  press(tab, ["Save"])
+  for (width, height) in screens {
+    tab.resize(width, height)
+    expect_on_screen(tab, ".toast, .toast button")
+  }
 }
 
 test "the parts still line up at the foot of a long diagram that's stretched" {
