@@ -1,7 +1,7 @@
 // Everything that the page can do to the collection.
 import ./coins { Coin, Correction, is_same_coin }
 import ./collection { Collection, Refusal }
-import ./dies { DieId, Pick, Telltale, adds_no_namesakes }
+import ./dies { DieId, Pick, Side, Telltale, adds_no_namesakes }
 import ./outcomes
 import ./recognition { is_unmoved, recognizes_coin, recognizes_die, recognizes_pick }
 import ./verdicts { judge }
@@ -133,6 +133,24 @@ pub fn apply_as_seen(edit owned: Collection, seen: Collection, change: Change) -
   // Nor is a coin removed if a merge has moved it since.
   claim if succeeds and change is :remove_coin(number) {
     any coin in old owned.coins { coin.number == number and seen.coins.has(coin) }
+  }
+
+  // A corrected coin keeps its number and its place, and no other coin or die is altered.
+  claim if change is :correct(number, _) {
+    identical(owned.dies, old owned.dies)
+      and owned.coins.size == old owned.coins.size
+      and (every at, coin in old owned.coins {
+        owned.coins[at].number == coin.number and (coin.number == number or owned.coins[at] == coin)
+      })
+  }
+
+  // Nor is it given a die whose name or mark has changed since it was seen.
+  claim if succeeds and change is :correct(_, correction) {
+    every side: Side {
+      if correction.pick(side) is some(id) {
+        seen.dies.has(id) and owned.dies.get(id)?.telltale == seen.dies[id].telltale
+      }
+    }
   }
 
   if not means_the_same(seen, owned, change) { fail Refusal.changed_elsewhere }
