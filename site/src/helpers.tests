@@ -107,6 +107,21 @@ pub fn rename_die(tab: BrowserTab, side: Str, name: Str, typed: Str) {
   press(tab, ["Save"])
 }
 
+// Stops at the question, or at the refusal.
+pub fn restore(tab: BrowserTab, backup: Str) {
+  tab.add_file("backup.json", "application/json", backup.bytes)
+  press(tab, ["More", "Back up or restore"])
+  tab.type("Restore a backup", "backup.json")
+  wait(1s)
+}
+
+// The numbers that My coins lists for a search. It has to be open.
+pub fn coins_found(tab: BrowserTab, typed: Str) -> Text {
+  tab.type("Search coins", typed)
+  wait(1s)
+  text_of(tab, "tbody tr:has(strong) > :first-child")
+}
+
 // The list in the open sheet, with its headings.
 pub fn listed(tab: BrowserTab) -> Text {
   text_of(tab, ".lists-dies :is(h3, strong, em, .forecast, [role=status]:not(:empty))")

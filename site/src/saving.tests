@@ -1,8 +1,8 @@
 import json
 import random
-import test_tabs { BrowserTab, css, open_tab, wait }
+import test_tabs { BrowserTab, css, open_tab }
 import ./helpers {
-  add_die, begin_merge, drawn_lines, open_die, press, sample_lines, sample_totals, seed_count,
+  add_die, begin_merge, drawn_lines, open_die, press, restore, sample_lines, sample_totals, seed_count,
   totals, try_pair,
 }
 import ./rules/collection { Collection }
@@ -10,14 +10,6 @@ import ./rules/dies { Telltale }
 import ./rules/sample { sample_collection }
 
 with test_tabs
-
-// Stops at the question, or at the refusal.
-fn restore(tab: BrowserTab, backup: Str) {
-  tab.add_file("backup.json", "application/json", backup.bytes)
-  press(tab, ["More", "Back up or restore"])
-  tab.type("Restore a backup", "backup.json")
-  wait(1s)
-}
 
 test "a new series replaces the collection only after a yes" {
   tab = open_tab("/")
