@@ -66,3 +66,65 @@ test "a name that reads the same is taken, and finds its die" (hidden: Hidden) {
 
 // Some scripts and emoji need their joiners, so a name keeps them.
 expect read_name("🐦\u{200d}⬛", sample_collection(), :front) == "🐦\u{200d}⬛"
+
+// The ways to write each sign, one to a word. No two of these signs are the same.
+table Sign   | forms: Str {
+  apostrophe | "' ‘ ’ ʼ"
+  a          | "a A à Á â ä Å ą a\u{300} A\u{30a}"
+  e          | "e E é È ë ě ệ e\u{301} e\u{302}\u{323}"
+  i          | "i I í ï İ"
+  n          | "n Ñ ń n\u{303} n\u{308}"
+  o          | "o Ö ô ő"
+  ash        | "æ Æ ǣ"
+  slashed_o  | "ø Ø ǿ"
+  alpha      | "α Α ά Ἀ ᾶ"
+  cyrillic_a | "а А а\u{301}"
+  cyrillic_i | "и И"
+  short_i    | "й Й и\u{306}"
+  ka         | "か"
+  ga         | "が か\u{3099}"
+  hindi_ke   | "के"
+  hindi_ku   | "कु"
+}
+
+fn Sign.written(self, choice: u8) -> Str {
+  forms = @forms.words().list()
+  forms[Int(choice) % forms.size]
+}
+
+// Each sign of a name has a form for when it's kept, and one for when it's typed again.
+type Rewritten = List<(Sign, u8, u8)> where 1 <= it.size <= 8
+
+fn with_front(name: Str) -> (Collection, DieId) {
+  var owned = sample_collection()
+  telltale = Telltale { name: read_name(name, owned, :front) }
+  coin = owned.keep(:fresh(telltale), :known(owned.coins[0].back.die))
+  (owned, coin.front.die)
+}
+
+test "however a name is written again, it finds its die, and no other die can have it" (
+  signs: Rewritten,
+  is_merged: Bool,
+) {
+  kept = signs.map(((sign, form, _)) => "{sign.written(form)}").join("")
+  typed = signs.map(((sign, _, form)) => "{sign.written(form)}").join("")
+  (made, id) = with_front(kept)
+  var owned = made
+  expect owned.name(id) == kept
+  if is_merged { owned.merge(id, DieId(1)) }
+
+  expect fronts_named(owned, typed).has(if is_merged { DieId(1) } else { id })
+  expect read_name(typed, owned, :front) fails BadName { .. }
+  expect read_name(typed, owned, :front, renamed: DieId(3)) fails BadName { .. }
+  telltale = Telltale { name: read_name(typed, owned, :back) }
+  expect not owned.accepts(:fresh(telltale), :front)
+  expect owned.rename(DieId(3), telltale) fails :name_taken
+}
+
+test "another letter makes another name" (first: Sign, form: u8) {
+  (owned, id) = with_front("1{first.written(form)}1")
+  others = Sign.all.filter(sign => sign != first).map(sign => "1{sign.written(form)}1")
+  for typed in others + ["11", "1ae1"] {
+    expect read_name(typed, owned, :front) == typed and not fronts_named(owned, typed).has(id)
+  }
+}
