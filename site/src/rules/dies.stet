@@ -1,5 +1,6 @@
 // A die is one of the two stamps that a penny was struck between.
 import json { Json }
+import text_search
 import unicode
 
 pub const max_name_length = 28
@@ -17,15 +18,38 @@ pub fn Side.other(self) -> Side {
 
 pub type Name = Text where 1 <= it.char_count() <= max_name_length
 
-// Names are compared by this. It ignores case, the kind of space, and the characters that don't
-// show, which pasted text often has.
-pub fn name_key(name: Str) -> Text {
+// Names are sorted by this. It ignores case, the kind of space, and the characters that don't show,
+// which pasted text often has.
+pub fn spelling(name: Str) -> Text {
   var shown = ""
   for char in name.chars {
     if not unicode.is_default_ignorable(char) { shown.push_char(char) }
   }
 
   unicode.name_key(unicode.words(shown).join(" "))
+}
+
+// Names are compared and searched by this, which also ignores accents and the kind of apostrophe.
+pub fn name_key(name: Str) -> Text {
+  var plain = ""
+  for char in spelling(name).chars {
+    match char {
+      '\0'..='~' => plain.push_char(char)
+      '‘' | '’' | 'ʼ' => plain.add("'")
+      else => plain.add(without_accents("{char}"))
+    }
+  }
+
+  unicode.words(plain).join(" ")
+}
+
+// text_search can tell an accent from a part of a letter, such as the breve of й. Its own result
+// won't do, since that also makes ø an o.
+fn without_accents(letter: Str) -> Text {
+  folded = text_search.fold(letter)
+  if folded.is_empty() { return "" }
+  base = unicode.nfd(letter).chars.list()[0]
+  if text_search.fold("{base}") == folded { "{base}" } else { letter }
 }
 
 pub table Flaw | label: Str {

@@ -1,6 +1,6 @@
 // Finding a die by its mark and its name, or by those of any die that was merged into it.
 import ./collection { Collection }
-import ./dies { DieId, Flaw, Side, Sketch, Spot, Telltale, name_key }
+import ./dies { DieId, Flaw, Side, Sketch, Spot, Telltale, name_key, spelling }
 import ./merges { end_of_merges, reaches_standing }
 import ./names { merged_dies }
 
@@ -94,7 +94,7 @@ pub fn search(owned: Collection, side: Side, query: Query) -> List<Match> {
     }
   }
 
-  found.sorted_by(it => (Int(it.closeness), name_key(owned.name(it.id))))
+  found.sorted_by(it => (Int(it.closeness), spelling(owned.name(it.id))))
 }
 
 spec fn deserves(owned: Collection, kept: DieId, query: Query, closeness: Closeness) -> Bool {
@@ -141,7 +141,7 @@ fn family_of(owned: Collection, kept: DieId) -> List<DieId> {
     merges_end_there(owned, kept, merged, id, owned.dies.size)
   }
 
-  [kept] + merged.sorted_by(id => name_key(owned.name(id)))
+  [kept] + merged.sorted_by(id => spelling(owned.name(id)))
 }
 
 // A die is among those merged into `kept` just if the next die of its walk is, or is `kept`.

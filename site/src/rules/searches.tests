@@ -71,6 +71,12 @@ test "a flaw and a spot come from one mark, but the words from any of the die's 
   expect fronts(owned, Query { words: "pearl curl" }) == []
 }
 
+test "an accent still counts in the order of a list" {
+  var owned = sample_collection()
+  owned.rename(id_of(owned, "Cracked crown"), Telltale { name: "Écu mark" })
+  expect fronts(owned, Query { flaw: :crack }) == ["exact: Split chin", "exact: Écu mark"]
+}
+
 test "the exact matches come before those close by, whatever their names" {
   var owned = sample_collection()
   owned.rename(id_of(owned, "Ring nose"), Telltale { name: "Scarred nose", spot: :middle })

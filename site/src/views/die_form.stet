@@ -1,5 +1,5 @@
 // Describing a die: its name, and the mark that's drawn on it.
-import ../rules/dies { DieId, Flaw, Side, Sketch, Spot, Telltale, name_key }
+import ../rules/dies { DieId, Flaw, Side, Sketch, Spot, Telltale, spelling }
 import ../rules/layout { marker_id }
 import ../rules/listings { list_dies }
 import ../rules/names { read_name, suggest_name }
@@ -51,7 +51,7 @@ view DieForm(
   live suggestion = suggest_name(@sketch.flaw, @sketch.spot, cabinet.owned, side, renamed: renamed)
 
   fn save() {
-    typed = if name_key(@sketch.name).is_empty() { @suggestion } else { @sketch.name }
+    typed = if spelling(@sketch.name).is_empty() { @suggestion } else { @sketch.name }
     name = read_name(typed, cabinet.owned, side, renamed: renamed) catch bad {
       @problem = bad.reason
       Window.focus("die-name")
