@@ -104,3 +104,18 @@ test "a collection with two such names opens with both dies, which can be merged
   expect drawn_lines(tab).filter(line => line.starts_with("King"))
     == ["King's nose + Rim crack", "King’s nose + Low moon"]
 }
+
+test "either of two such dies can have its mark changed, but can't be given the other's name" {
+  tab = open_tab("/")
+  tab.store(:unsent, "collection", two_kings())
+  if each(false, true) {
+    begin_merge(tab, "Front", "King’s nose", "King's nose")
+    press(tab, ["Merge dies"])
+  }
+
+  open_die(tab, "Front", "King's nose")
+  press(tab, ["Rename", "Wedge", "Save"])
+  expect text_of(tab, "dialog, .marker[aria-pressed=true]:has([data-flaw=wedge])") == "King's nose"
+  rename_die(tab, "Front", "King's nose", "King’s nose")
+  expect text_of(tab, ".problem").ends_with("die called King’s nose.")
+}

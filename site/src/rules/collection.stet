@@ -141,7 +141,8 @@ pub fn Collection.rename(edit self, id: DieId, telltale: Telltale) {
   claim if succeeds { @dies.get(id)?.telltale == telltale }
 
   die = @dies.get(id) else fail Refusal.no_such_die
-  if not @is_free(telltale.name, die.side, renamed: id) { fail Refusal.name_taken }
+  is_new_name = telltale.name != die.telltale.name
+  if is_new_name and not @is_free(telltale.name, die.side, renamed: id) { fail Refusal.name_taken }
   @dies[id] = Die { ..die, telltale }
   proof still_lead_to_standing(old @dies, @dies)
 }

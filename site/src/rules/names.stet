@@ -45,20 +45,27 @@ pub fn suggest_name(
 }
 
 pub fn read_name(typed: Str, owned: Collection, side: Side, renamed: DieId? = none) -> Name {
-  claim if succeeds {
+  claim if succeeds and not is_own_name(result, owned, renamed) {
     every id, die in owned.dies { renamed == id or not die.is_called(result, side) }
   }
 
   name = Name.of(unicode.trim(typed).words().list().join(" "))
     else fail BadName { reason: "Use 1 to {max_name_length} letters, so that it fits the diagram." }
+  if is_own_name(name, owned, renamed) { return name }
+  wanted = name_key(name)
   for die in rivals(owned, side, renamed) {
-    if name_key(die.telltale.name) == name_key(name) {
+    if name_key(die.telltale.name) == wanted {
       kind = if die.merged_into is none { side.name } else { "merged" }
       fail BadName { reason: "You already have a {kind} die called {die.telltale.name}." }
     }
   }
 
   name
+}
+
+// A die can always keep its name, even in a collection that was saved with that name twice.
+fn is_own_name(name: Str, owned: Collection, renamed: DieId?) -> Bool {
+  renamed is some(id) and owned.dies.get(id) is some(die) and die.telltale.name == name
 }
 
 // The dies that were merged into a standing one, and then those that had been merged into them.

@@ -91,6 +91,7 @@ pub spec fn unmerges(before: Collection, after: Collection, restored: DieId) -> 
 
 pub spec fn may_rename(owned: Collection, id: DieId, telltale: Telltale) -> Bool {
   die = owned.dies.get(id) else return false
+  if telltale.name == die.telltale.name { return true }
   every other, rival in owned.dies { other == id or not rival.is_called(telltale.name, die.side) }
 }
 
