@@ -2,8 +2,8 @@ import json
 import random
 import test_tabs { BrowserTab, css, open_tab }
 import ./helpers {
-  add_die, begin_merge, drawn_lines, open_die, press, restore, sample_lines, sample_totals, seed_count,
-  totals, try_pair,
+  add_die, begin_merge, drawn_lines, open_die, press, restore, sample_lines, sample_totals,
+  seed_count, text_of, totals, try_pair,
 }
 import ./rules/collection { Collection }
 import ./rules/dies { Telltale }
@@ -37,6 +37,31 @@ test "a backup carries the collection to another device, merges and all" {
   open_die(phone, "Front", "Cracked crown")
   press(phone, ["Undo merge of Chipped crown"])
   expect drawn_lines(phone) == sample_lines
+}
+
+test "the question before a restore says what the backup holds, and a no changes nothing" {
+  var backup = Collection("Short cross")
+  held = each("0 coins", "1 coin")
+  if held == "1 coin" {
+    _ = backup.keep(:fresh(Telltale { name: "Squint" }), :fresh(Telltale { name: "Halo" }))
+  }
+
+  tab = open_tab("/")
+  restore(tab, json.encode(backup))
+  expect text_of(tab, "dialog.confirm p")
+    == "The backup holds Short cross, with {held}. "
+      + "Pennies of King Aldric, with 12 coins, will be gone unless you have a backup."
+  press(tab, ["Leave it"])
+  expect totals(tab) == sample_totals and tab.stored(:unsent, "collection") is none
+}
+
+test "the question before a new series names only the collection that will go" {
+  tab = open_tab("/")
+  press(tab, ["More", "Start a new series"])
+  tab.type("Name of the series", "Short cross")
+  press(tab, ["Start"])
+  expect text_of(tab, "dialog.confirm p")
+    == "Pennies of King Aldric, with 12 coins, will be gone unless you have a backup."
 }
 
 test "a backup whose coins have two fronts is refused" {
