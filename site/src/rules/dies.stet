@@ -48,7 +48,7 @@ pub fn name_key(name: Str) -> Text {
 fn without_accents(letter: Str) -> Text {
   folded = text_search.fold(letter)
   if folded.is_empty() { return "" }
-  base = unicode.nfd(letter).chars.list()[0]
+  [base, _, ..] = unicode.nfd(letter).chars.list() else return letter
   if text_search.fold("{base}") == folded { "{base}" } else { letter }
 }
 
