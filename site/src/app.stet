@@ -1,6 +1,7 @@
 import site
 import widgets/dialog
 import widgets/toasts
+import ./rules/collection { Collection }
 import ./rules/sample { sample_series }
 import ./state/cabinet
 import ./state/hand
@@ -15,6 +16,20 @@ claim never uses Storage.set except [cabinet.make, cabinet.step]
 
 // The whole collection is only replaced after a yes.
 claim before cabinet.make(change, _) { change is not :replace(_) or dialog.confirm returned true }
+
+// That question begins with what a backup holds. Only a series that has just been started is let
+// off.
+claim before cabinet.make(change, _) {
+  if change is :replace(other) {
+    (any dialog.confirm(detail: said) returned true { describes_backup(said, other) })
+      or (any Collection.new(_) returned started { identical(started, other) })
+  }
+}
+
+spec fn describes_backup(question: Str, backup: Collection) -> Bool {
+  coin_count = backup.coins.size.with_noun("coin", "coins")
+  question.starts_with("The backup holds {backup.series}, with {coin_count}. ")
+}
 
 // A coin is only removed after a yes to a question about that very coin.
 claim before cabinet.make(change, _) {
