@@ -38,7 +38,9 @@ pub view Backup() {
     text = await Files.read_text(file)
     found = read_backup(text else "")
     @is_refused = found is none
-    if found is some(restored) { await replace_collection(restored) }
+    if found is some(restored) {
+      await replace_collection(restored, preface: "The backup holds {describe(restored)}. ")
+    }
   }
 
   <SheetBody title="Back up or restore">
@@ -77,13 +79,16 @@ view UnreadCollections() {
   }
 }
 
-fn replace_collection(take other: Collection) {
+fn describe(contents: Collection) -> Text {
+  "{contents.series}, with {contents.coins.size.with_noun("coin", "coins")}"
+}
+
+fn replace_collection(take other: Collection, preface: Str = "") {
   asked_about = copy cabinet.owned
-  leaving = "{asked_about.series}, with {asked_about.coins.size.with_noun("coin", "coins")}"
   taps.settle()
   is_sure = await dialog.confirm(
     "Replace your collection?",
-    detail: "{leaving}, will be gone unless you have a backup.",
+    detail: "{preface}{describe(asked_about)}, will be gone unless you have a backup.",
     accept: "Replace it",
     decline: "Leave it",
     is_destructive: true,
