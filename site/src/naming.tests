@@ -91,6 +91,30 @@ test "a tab that slept through another's rename can't give a second die that nam
   expect tab.stored(:unsent, "collection") == json.encode(elsewhere)
 }
 
+fn sketch_and_reopen(tab: BrowserTab, typed: Str) {
+  press(tab, ["Find or add a front die", "New die", "Pellet", "Left"])
+  if not typed.is_empty() { tab.type("Name", typed) }
+  press(tab, ["Try this die", "Edit Pellet at left"])
+}
+
+test "an offered name follows a sketch's mark, and a typed or a kept one doesn't" {
+  tab = open_tab("/")
+  for name in ["Ring at right", "Ring at right 2"] {
+    sketch_and_reopen(tab, "")
+    expect tab.value("Name") == "" and offer(tab) == "Pellet at left"
+    press(tab, ["Ring", "Right", "Try this die", "Back: Low moon", "Keep coin"])
+    expect tab.is_visible("Front: {name}") and not tab.is_visible("Front: Pellet at left")
+  }
+
+  sketch_and_reopen(tab, "Pellet at left")
+  press(tab, ["Cross", "Top", "Try this die"])
+  expect text_of(tab, ".marker.fresh:has([data-flaw=cross])") == "Pellet at left"
+
+  open_die(tab, "Front", "Ring at right")
+  press(tab, ["Rename", "Wedge", "Bottom", "Save"])
+  expect text_of(tab, ".marker[aria-pressed=true]:has([data-flaw=wedge])") == "Ring at right"
+}
+
 type Number = Int where 1 <= it <= 4
 
 // One of the sample's dies, apart from the first two, which has taken a name that could be offered.
