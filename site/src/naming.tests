@@ -1,9 +1,9 @@
 // The name that a die gets when its field is left blank.
 import json
-import test_tabs { BrowserTab, open_tab }
+import test_tabs { BrowserTab, css, open_tab }
 import ./helpers { add_die, begin_merge, open_die, press, rename_die, text_of, totals }
 import ./rules/collection { Collection }
-import ./rules/dies { DieId, Flaw, Spot, Telltale }
+import ./rules/dies { DieId, Flaw, Side, Spot, Telltale }
 import ./rules/sample { sample_collection }
 
 with test_tabs
@@ -162,4 +162,62 @@ test "a blank name is never refused, and gets the lowest free number" (
   expect offer(tab) == free[0]
   press(tab, [if is_renaming { "Save" } else { "Try this die" }])
   expect text_of(tab, "dialog, .slot bdi") == free[0]
+}
+
+// `spaces` and `hidden` show nothing, and `offered` types out what the empty field shows.
+type Entry = untouched | cleared | spaces | hidden | offered | own
+type Ending = tried | canceled | let_go | dismissed
+data Visit { side: Side, entry: Entry, flaw: Flaw, spot: Spot, ending: Ending }
+type Visits = List<Visit> where it.size <= 8
+
+test "after any visits to their forms, sketches have their typed names, or their latest marks'" (
+  visits: Visits,
+) {
+  set_time_limit(300s)
+  tab = open_tab("/")
+
+  // Each sketch's name, and what was typed for it.
+  var sketches = Map<Side, (Text, Text)>()
+  for visit in visits {
+    side = visit.side
+    had = copy sketches.get(side)
+    press(tab, [css(".slot:nth-child({Int(side) + 1})")])
+    if had is none { press(tab, ["New die"]) }
+    var typed: Text = had?.1 else ""
+    expect tab.value("Name") == typed
+
+    if visit.entry != :untouched {
+      typed = match visit.entry {
+        :offered => offer(tab) else panic("a name is always offered")
+        :own => "Squint"
+        else => ""
+      }
+
+      tab.type("Name", match visit.entry {
+        :spaces => "  "
+        :hidden => "\u{200b}"
+        else => typed
+      })
+    }
+
+    press(tab, [visit.flaw.label, visit.spot.label])
+    press(tab, [if visit.ending == :canceled { "Cancel" } else { "Try this die" }])
+    by_mark = "{visit.flaw.label} at {visit.spot.label.lower_ascii()}"
+    match visit.ending {
+      :tried => sketches[side] = (if typed.is_empty() { by_mark } else { typed }, typed)
+      :canceled => {}
+      :let_go => {
+        press(tab, [css(".fresh.{side.name}")])
+        _ = sketches.swap_remove(side)
+      }
+      :dismissed => {
+        press(tab, ["Dismiss"])
+        sketches.clear()
+      }
+    }
+
+    for shown in Side.all {
+      expect text_of(tab, ".fresh.{shown.name}") == (sketches.get(shown)?.0 else "")
+    }
+  }
 }
