@@ -82,6 +82,14 @@ pub data Sketch { name: Text, flaw: Flaw = :crack, spot: Spot = :top }
 
 pub fn Telltale.sketch(self) -> Sketch { Sketch { name: @name, flaw: @flaw, spot: @spot } }
 
+// What a die's form gives. The name is the offered one if its field was left blank.
+pub data Description { telltale: Telltale, is_name_offered: Bool }
+
+// An offered name describes the mark, so it's left out, and is offered afresh if that changes.
+pub fn Description.sketch(self) -> Sketch {
+  if @is_name_offered { Sketch { ..@telltale.sketch(), name: "" } } else { @telltale.sketch() }
+}
+
 // A die that's merged into another is kept, so that the merge can be undone at any time.
 pub data Die { side: Side, telltale: Telltale, merged_into: DieId? = none }
 pub Die is Json

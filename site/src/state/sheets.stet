@@ -1,7 +1,7 @@
 // Which sheet is open over the diagram.
 import ../rules/coins { Correction }
 import ../rules/collection { Collection }
-import ../rules/dies { DieId, Pick, Side, Sketch }
+import ../rules/dies { Description, DieId, Pick, Side, Sketch }
 import ../rules/recognition { recognizes_coin, recognizes_die, without_changed_picks }
 import ./cabinet
 import ./hand
@@ -22,6 +22,9 @@ pub type Sheet =
   | backup
 
 var requested: Sheet? = none
+
+// What each side's form opens with, while the die that it sketched is in the trial.
+var sketches = Map<Side, Sketch>()
 
 // Another tab can take away the very thing that a sheet is about.
 live is_stale = match @requested {
@@ -113,4 +116,15 @@ pub fn pick(side: Side, picked: Pick) {
 
   hand.choose(side, picked)
   close()
+}
+
+pub fn try_sketch(side: Side, described: Description) {
+  claim never uses Storage
+
+  @sketches[side] = described.sketch()
+  pick(side, :fresh(described.telltale))
+}
+
+pub fn edit_pick(side: Side, picked: Pick) {
+  open(if picked is :known(id) { :die(side, id) } else { :fresh_die(side, @sketches[side]) })
 }

@@ -1,5 +1,5 @@
 // Describing a die: its name, and the mark that's drawn on it.
-import ../rules/dies { DieId, Flaw, Side, Sketch, Spot, Telltale, spelling }
+import ../rules/dies { Description, DieId, Flaw, Side, Sketch, Spot, Telltale, spelling }
 import ../rules/layout { marker_id }
 import ../rules/listings { list_dies }
 import ../rules/names { read_name, suggest_name }
@@ -17,7 +17,7 @@ pub view FreshDie(side: Side, start: Sketch) {
     button="Try this die"
     side={side}
     start={start}
-    on.save={sheets.pick(side, :fresh(value))}
+    on.save={sheets.try_sketch(side, value)}
   />
 }
 
@@ -34,7 +34,7 @@ pub view RenameDie(side: Side, id: DieId) {
     side={side}
     start={cabinet.owned.telltale(:known(id)).sketch()}
     renamed={id}
-    on.save={rename(value)}
+    on.save={rename(value.telltale)}
   />
 }
 
@@ -44,21 +44,23 @@ view DieForm(
   side: Side,
   start: Sketch,
   renamed: DieId? = none,
-  on.save: Telltale,
+  on.save: Description,
 ) {
   var sketch = start
   var problem: Text? = none
   live suggestion = suggest_name(@sketch.flaw, @sketch.spot, cabinet.owned, side, renamed: renamed)
 
   fn save() {
-    typed = if spelling(@sketch.name).is_empty() { @suggestion } else { @sketch.name }
+    is_name_offered = spelling(@sketch.name).is_empty()
+    typed = if is_name_offered { @suggestion } else { @sketch.name }
     name = read_name(typed, cabinet.owned, side, renamed: renamed) catch bad {
       @problem = bad.reason
       Window.focus("die-name")
       return
     }
 
-    on.save(Telltale { name, flaw: @sketch.flaw, spot: @sketch.spot })
+    telltale = Telltale { name, flaw: @sketch.flaw, spot: @sketch.spot }
+    on.save(Description { telltale, is_name_offered })
   }
 
   is_fresh = renamed is none

@@ -89,9 +89,7 @@ view Slot(side: Side) {
     <button
       class="slot"
       aria-label="Edit {telltale.name}"
-      on.click={sheets.open(
-        if pick is :known(id) { :die(side, id) } else { :fresh_die(side, telltale.sketch()) }
-      )}
+      on.click={sheets.edit_pick(side, pick)}
     >
       <DieArt side={side} flaw={telltale.flaw} spot={telltale.spot}/>
       <span>
