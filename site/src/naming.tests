@@ -1,7 +1,8 @@
 // The name that a die gets when its field is left blank.
 import json
+import random
 import test_tabs { BrowserTab, css, open_tab }
-import ./helpers { add_die, begin_merge, open_die, press, rename_die, text_of, totals }
+import ./helpers { add_die, begin_merge, open_die, press, rename_die, seed_count, text_of, totals }
 import ./rules/collection { Collection }
 import ./rules/dies { DieId, Flaw, Side, Spot, Telltale }
 import ./rules/sample { sample_collection }
@@ -168,17 +169,25 @@ test "a blank name is never refused, and gets the lowest free number" (
 type Entry = untouched | cleared | spaces | hidden | offered | own
 type Ending = tried | canceled | let_go | dismissed
 data Visit { side: Side, entry: Entry, flaw: Flaw, spot: Spot, ending: Ending }
-type Visits = List<Visit> where it.size <= 8
 
-test "after any visits to their forms, sketches have their typed names, or their latest marks'" (
-  visits: Visits,
-) {
-  set_time_limit(300s)
+fn draw_visits(seed: Int) -> List<Visit> {
+  var rng = random.new(seed)
+  List.filled_by(30, _ => Visit {
+    side: Side.all[rng.below(2)],
+    entry: if rng.below(2) == 0 { :untouched } else { Entry.all[rng.below(Entry.all.size)] },
+    flaw: Flaw.all[rng.below(Flaw.all.size)],
+    spot: Spot.all[rng.below(Spot.all.size)],
+    ending: if rng.below(2) == 0 { :tried } else { Ending.all[rng.below(Ending.all.size)] },
+  })
+}
+
+test "after any visits to their forms, sketches have their typed names, or their latest marks'" {
+  set_time_limit(120s)
   tab = open_tab("/")
 
   // Each sketch's name, and what was typed for it.
   var sketches = Map<Side, (Text, Text)>()
-  for visit in visits {
+  for visit in draw_visits(each(0..seed_count)) {
     side = visit.side
     had = copy sketches.get(side)
     press(tab, [css(".slot:nth-child({Int(side) + 1})")])
