@@ -1,6 +1,12 @@
 // My coins finds a coin by the words that the page writes for it, or once wrote.
-import test_tabs { open_tab }
-import ./helpers { begin_merge, coins_found, open_die, press }
+import json
+import random
+import test_tabs { css, open_tab }
+import ./helpers { begin_merge, coins_found, open_die, press, seed_count }
+import ./rules/coins { Coin }
+import ./rules/collection { Collection }
+import ./rules/dies { DieId, Name, Telltale }
+import ./rules/sample { sample_collection }
 
 with test_tabs
 
@@ -34,4 +40,68 @@ test "a coin is found by a die that was merged into one of its own, until that's
 
   press(tab, ["Dismiss", "My coins"])
   expect coins_found(tab, "Chipped") == "6"
+}
+
+// Each name is a word that's in no other, nor in a note.
+fn name_of(id: DieId) -> Name { Name.of("Dié’{Int(id)}x") else panic("that name is short") }
+
+// The coins' numbers are parts of one another, and their dies are merged and parted at random.
+fn draw_collection(seed: Int) -> Collection {
+  var rng = random.new(seed), owned = sample_collection()
+  ids = owned.dies.keys()
+  for id in ids { owned.rename(id, Telltale { name: name_of(id) }) }
+  for _ in 0..40 {
+    (first, second) = (ids[rng.below(ids.size)], ids[rng.below(ids.size)])
+    if owned.can_merge(first, second) {
+      owned.merge(first, second)
+    } else if owned.dies[first].merged_into is not none and rng.below(6) == 0 {
+      owned.unmerge(first)
+    } else if owned.has_standing(first, :front) and owned.has_standing(second, :back) {
+      _ = owned.keep(:known(first), :known(second))
+    }
+  }
+
+  owned
+}
+
+fn now_on(owned: Collection, id: DieId) -> DieId {
+  now_on(owned, owned.dies[id].merged_into else return id)
+}
+
+fn numbers_where(owned: Collection, is_wanted: fn(Coin) -> Bool) -> Text {
+  owned.coins.reversed().filter(is_wanted).map(coin => "{coin.number}").join(" | ")
+}
+
+test "whatever was merged, each row's words and each die's name find just their coins" {
+  set_time_limit(120s)
+  owned = draw_collection(each(0..seed_count))
+  tab = open_tab("/")
+  tab.store(:unsent, "collection", json.encode(owned))
+  press(tab, ["My coins"])
+  pairs = tab.texts(css("td strong"))
+  for at, coin in owned.coins.reversed() {
+    expect coins_found(tab, pairs[at])
+      == numbers_where(owned, it => it.joins(coin.front.die, coin.back.die))
+    expect coins_found(tab, ["No. ", "NO.", " no.  0"][at % 3] + "{coin.number}") == "{coin.number}"
+  }
+
+  for id, _ in owned.dies {
+    for typed in [name_of(id), "+ DIEʼ{Int(id)}X +"] {
+      expect coins_found(tab, typed) == numbers_where(owned, it => it.is_from(now_on(owned, id)))
+    }
+  }
+}
+
+test "a note is still found by its own number or plus, and a number however it's written" {
+  var owned = sample_collection()
+  owned.write_note(7, "Twin of No. 5, VF+")
+  owned.write_note(10, "Ærø, 2.25 g")
+  tab = open_tab("/")
+  tab.store(:unsent, "collection", json.encode(owned))
+  press(tab, ["My coins"])
+  expect coins_found(tab, "No. 5") == "7 | 5"
+  expect coins_found(tab, "No. 5 twin") == "7"
+  expect coins_found(tab, "No. 5 sharp") == ""
+  expect coins_found(tab, "vf+") == "7" and coins_found(tab, "nose+") == ""
+  expect coins_found(tab, "aero 2,25") == "10" and coins_found(tab, "١٢") == "12"
 }
