@@ -105,3 +105,14 @@ test "a note is still found by its own number or plus, and a number however it's
   expect coins_found(tab, "vf+") == "7" and coins_found(tab, "nose+") == ""
   expect coins_found(tab, "aero 2,25") == "10" and coins_found(tab, "١٢") == "12"
 }
+
+test "a number is found from any page of a long list, which comes back when the search is cleared" {
+  var owned = sample_collection()
+  for _ in 0..18 { _ = owned.keep(:known(DieId(1)), :known(DieId(2))) }
+  tab = open_tab("/")
+  tab.store(:unsent, "collection", json.encode(owned))
+  press(tab, ["My coins", "Next page"])
+  expect tab.texts(css("tbody tr > :first-child")) == ["5", "4", "3", "2", "1"]
+  expect coins_found(tab, "No. 30") == "30" and coins_found(tab, "No. 31") == ""
+  expect coins_found(tab, "").starts_with("30 | 29 | ") and tab.count(css("td strong")) == 25
+}

@@ -3,6 +3,7 @@ import fields
 import icons { Icon }
 import extra/data_table
 import widgets/dialog
+import ../rules/coin_terms { merged_names, other_terms, read_number_search }
 import ../rules/coins { Correction }
 import ../rules/dies { Side }
 import ../state/cabinet
@@ -10,23 +11,27 @@ import ../state/sheets
 import ../state/taps
 import ./sheet_parts { DieSummary, SheetBody }
 
-pub data CoinRow { number: Int, front: Text, back: Text, note: Text }
+pub data CoinRow { number: Int, front: Text, back: Text, note: Text, other_terms: Text }
 pub CoinRow is fields.Fields
 
 pub view CoinList() {
+  var query = data_table.Query {}
+  live merged = merged_names(cabinet.owned)
+  live asked = read_number_search(@query.search)
   live rows = cabinet.owned.coins.reversed().map(coin => CoinRow {
     number: coin.number,
     front: cabinet.owned.name(coin.front.die),
     back: cabinet.owned.name(coin.back.die),
     note: coin.note,
+    other_terms: other_terms(coin, @merged, @asked).join(" "),
   })
 
   live columns = [
     data_table.column("number", "No.", sortable: false),
-    data_table.column("front", "Dies", sortable: false, also_shows: ["back", "note"]),
+    data_table.column("front", "Dies", sortable: false, also_shows: ["back", "note", "other_terms"]),
     data_table.column("edit", "Edit", sortable: false, has_data: false),
   ]
-  live table = data_table.table(@rows, row => "{row.number}", @columns)
+  live table = data_table.table(@rows, row => "{row.number}", @columns, @query, on.query: @query = value)
 
   <SheetBody title="My coins">
     <data_table.Search table={@table} label="Search coins"/>
