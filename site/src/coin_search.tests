@@ -114,5 +114,6 @@ test "a number is found from any page of a long list, which comes back when the 
   press(tab, ["My coins", "Next page"])
   expect tab.texts(css("tbody tr > :first-child")) == ["5", "4", "3", "2", "1"]
   expect coins_found(tab, "No. 30") == "30" and coins_found(tab, "No. 31") == ""
-  expect coins_found(tab, "").starts_with("30 | 29 | ") and tab.count(css("td strong")) == 25
+  press(tab, ["Clear filters"])
+  expect tab.value("Search coins") == "" and tab.count(css("td strong")) == 25
 }
