@@ -54,6 +54,14 @@ function connect(chromium) {
   });
 }
 
+function clickLabeled(label) {
+  const top = [...document.querySelectorAll("dialog[open]")].at(-1) ?? document;
+  const control = [...top.querySelectorAll("button, [role=menuitem], [role=option] strong")]
+    .find(it => (it.ariaLabel ?? it.textContent) === label);
+  control?.click();
+  return control !== undefined;
+}
+
 async function openTab(send, address) {
   const { targetId } = await send("Target.createTarget", { url: "about:blank" });
   const { sessionId } = await send("Target.attachToTarget", { targetId, flatten: true });
@@ -70,9 +78,29 @@ async function openTab(send, address) {
     }
   }
 
+  // Calls a function in the page. It sees only its arguments, and the page's own globals.
+  async function run(inPage, ...values) {
+    const expression = `(${inPage})(...${JSON.stringify(values)})`;
+    const { result, exceptionDetails } =
+      await send("Runtime.evaluate", { expression, awaitPromise: true, returnByValue: true }, sessionId);
+    assert.equal(exceptionDetails?.exception.description, undefined);
+    return result.value;
+  }
+
+  // Presses each control by its label, or a list's row by its name, once the page takes taps again.
+  async function press(...labels) {
+    for (const label of labels) {
+      await waitFor(`(${clickLabeled})(${JSON.stringify(label)})`, true);
+      await waitFor("document.querySelector('.settling')", null);
+    }
+  }
+
   const find = selector => `document.querySelector(${JSON.stringify(selector)})`;
   return {
     waitFor,
+    run,
+    press,
+    send: (method, params) => send(method, params, sessionId),
     expectText: (selector, text) => waitFor(`${find(selector)}.textContent`, text),
     click: selector => waitFor(`${find(`${selector}:enabled`)}.click(), true`, true),
   };
