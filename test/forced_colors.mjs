@@ -3,6 +3,7 @@
 // can't force them. A part stands out if the screen's pixels contrast with how they'd be without it.
 import assert from "node:assert/strict";
 import { visit, withSite } from "./support/browser.mjs";
+import { tour } from "./support/tour.mjs";
 
 // In the page: compares two pictures, and counts the pixels that differ, and that do so by 3 to 1.
 async function comparePictures(...pictures) {
@@ -33,7 +34,7 @@ async function measure(tab, selector, at) {
     const { x, y, width, height } = part.getBoundingClientRect();
     return {
       name: part.closest("button")?.ariaLabel ?? part.classList[0] ?? part.textContent,
-      clip: { x: x - 12, y: y - 12, width: width + 24, height: height + 24, scale: 1 },
+      clip: { x: Math.max(x - 12, 0), y: Math.max(y - 12, 0), width: width + 24, height: height + 24, scale: 1 },
     };
   }, selector, at);
 
@@ -87,18 +88,36 @@ async function forceColors(tab, scheme) {
   });
 }
 
-await withSite(async (site, profile) => {
-  for (const scheme of ["dark", "light"]) {
-    await visit(profile, site.address, async tab => {
-      await forceColors(tab, scheme);
-      await tab.press("Front: Ring nose", "Back: Low moon");
-      assert.equal(await expectVisible(tab, scheme, ".lines path"), 12);
-      assert.equal(await expectChosenToShow(tab, scheme, ".marker"), 2);
-      await tab.press("Dismiss", "Find or add a front die", "Pellet", "Right");
-      assert.equal(await expectVisible(tab, scheme, ".flaws .flaw"), 6);
-      assert.equal(await expectChosenToShow(tab, scheme, "dialog button"), 2);
-    });
+async function tryBridgeAndSearch(tab, scheme) {
+  await tab.press("Front: Ring nose", "Back: Low moon");
+  assert.equal(await expectVisible(tab, scheme, ".lines path"), 12);
+  assert.equal(await expectChosenToShow(tab, scheme, ".marker"), 2);
+  await tab.press("Dismiss", "Find or add a front die", "Pellet", "Right");
+  assert.equal(await expectVisible(tab, scheme, ".flaws .flaw"), 6);
+  assert.equal(await expectChosenToShow(tab, scheme, "dialog button"), 2);
+  await tab.press("Cancel");
+}
+
+// A sheet dims the diagram, so only what's in the sheet is judged then.
+async function takeTour(tab, scheme) {
+  for (const [name, presses] of tour) {
+    await tab.press(...presses);
+    const scene = `${scheme}, ${name}`;
+    if (await count(tab, "dialog[open]") > 0) {
+      await expectVisible(tab, scene, "dialog :is(.flaws .flaw, [role=option]:first-of-type small)");
+      await expectChosenToShow(tab, scene, "dialog *");
+    } else {
+      await expectVisible(tab, scene, ".trial-line, [aria-pressed=true] bdi");
+      await expectChosenToShow(tab, scene, "*");
+    }
   }
-});
+}
+
+await Promise.all(["dark", "light"].map(scheme => withSite((site, profile) =>
+  visit(profile, site.address, async tab => {
+    await forceColors(tab, scheme);
+    await tryBridgeAndSearch(tab, scheme);
+    await takeTour(tab, scheme);
+  }))));
 
 assert(faults.length === 0, [...new Set(faults)].join("\n"));
