@@ -119,6 +119,12 @@ dialog.confirm p { max-height: 40dvh; overflow-y: auto; overflow-wrap: anywhere 
   .toasts { --toasts-inset: auto auto 1rem 1rem }
 }
 
+/* Forced colors leave alone a drawing, and whatever is pressed or active, so those have rules of
+   their own. Here, softer words and icons take the color of those around them. */
+@media (forced-colors: active) {
+  :root { --soft-ink: currentColor }
+}
+
 .large-screen-only { display: none }
 @media (orientation: landscape) and (min-height: 40rem) {
   .large-screen-only { display: block }

@@ -131,6 +131,16 @@
   .name { padding-block: 0.25rem; font-size: 1.1875rem }
 }
 
+/* Both of these colors are for text, so any theme has them stand out from its background. */
+@media (forced-colors: active) {
+  .diagram { --trial: LinkText }
+  .line { stroke: CanvasText }
+  .trial-tag { forced-color-adjust: none; outline-color: Canvas; color: Canvas }
+  .marker[aria-pressed="true"] { forced-color-adjust: none }
+  .marker[aria-pressed="true"] .disc { background: Canvas }
+  .marker[aria-pressed="true"] :is(.name, .tick) { border-color: Canvas; color: Canvas }
+}
+
 @media (prefers-reduced-motion: reduce) {
   .diagram { --glide: 0s }
 }

@@ -17,3 +17,11 @@
 /* With no flaw drawn on the penny, outlines show where to tap, and which spot is chosen. */
 .unmarked button { border: 1px dashed var(--soft-ink); border-radius: 0.625rem }
 .unmarked button[aria-pressed="true"] { border: 4px solid var(--ink); background: color-mix(in srgb, var(--highlight) 70%, transparent) }
+
+/* The penny is a picture and keeps its colors, so its spots are drawn in ink, on white. */
+@media (forced-colors: active) {
+  .flaws button[aria-pressed="true"] { forced-color-adjust: none; border-color: CanvasText; background: CanvasText }
+  .penny { forced-color-adjust: none; border-radius: 0.625rem; background: white }
+  .spots button { color: var(--ink); outline-color: var(--ink) }
+  .spots button[aria-pressed="true"] { border: 4px solid var(--ink); border-radius: 0.625rem }
+}
