@@ -1,8 +1,8 @@
 // These need real layout, and so they run in Chromium.
-import test_tabs { css, wait }
+import test_tabs { BrowserTab, css, wait }
 import ./helpers {
-  expect_each_encloses, expect_line_joins_picks, expect_thumb_sized, open_phone, press, rename_die,
-  sample_totals, totals, try_pair,
+  expect_each_encloses, expect_line_joins_picks, expect_on_screen, expect_thumb_sized, listed,
+  open_phone, press, rename_die, sample_totals, totals, try_pair,
 }
 
 with test_tabs
@@ -86,5 +86,43 @@ test "the lists of dies have clear space between their rows" {
   rows = tab.bounding_boxes(css("[role=option]"))
   for at in 1..rows.size {
     expect rows[at - 1].y + rows[at - 1].height + 6.0 <= rows[at].y
+  }
+}
+
+// That's a phone of 360 by 640, zoomed to 130%.
+fn open_zoomed_phone() -> BrowserTab { open_phone(width: 277, height: 492) }
+
+test "every flaw and spot is whole and fits a thumb on a zoomed phone" {
+  set_time_limit(120s)
+  tab = open_zoomed_phone()
+  routes: List<List<Str>> = [
+    ["Find or add a front die"],
+    ["New die"],
+    ["Cancel", "Front: Ring nose", "Edit Ring nose", "Rename"],
+  ]
+
+  for presses in routes {
+    press(tab, presses)
+    choices = tab.bounding_boxes(css(".mark-picker button"))
+    expect choices.size == 15 and choices.filter(it => it.x < 0.0 or it.x + it.width > 277.0) == []
+    expect choices.all(choice => choices.count(other => other.overlaps(choice)) == 1)
+    expect_thumb_sized(tab, ".mark-picker button")
+    expect not tab.overflows_horizontally(css(".sheet-body"))
+  }
+
+  press(tab, ["Cancel", "Dismiss", "Find or add a front die", "Pellet", "Right"])
+  expect listed(tab) == "Pearl earring"
+}
+
+test "a zoomed phone shows the picks a word to a line, with the headline and the buttons" {
+  set_time_limit(120s)
+  tab = open_zoomed_phone()
+  try_pair(tab, "Cracked crown", "Broken arm")
+  expect_on_screen(tab, ".verdict h2, .dock button")
+
+  // A line is as tall as "Edit die", and each name's longer word takes over 50 pixels.
+  line_height = tab.bounding_boxes(css(".slot small"))[0].height
+  for name in tab.bounding_boxes(css(".slot bdi")) {
+    expect name.height < 2.5 * line_height and name.width > 50.0
   }
 }
