@@ -114,6 +114,16 @@ dialog.confirm p { max-height: 40dvh; overflow-y: auto; overflow-wrap: anywhere 
 .toast { align-items: center; border: 2px solid var(--ink); background: var(--highlight); font-size: 1.0625rem; font-weight: 600; overflow-wrap: anywhere }
 .toast button { flex: none; min-width: 3rem; min-height: 3rem }
 
+/* On a phone that's zoomed, the margins and pictures give way, so that words and choices stay whole. */
+@media (width < 360px) {
+  .pair { gap: 0.375rem }
+  .pair > button { gap: 0.25rem; padding-inline: 0.25rem }
+  .sheet-body { gap: 0.5rem; padding-inline: 0.5rem }
+  .die-summary, .lists-dies .die-summary { --die-size: 2.5rem; gap: 0.375rem }
+  .toast { gap: 0.375rem; padding: 0.5rem }
+  .toast button { padding-inline: 0.375rem }
+}
+
 @media (orientation: landscape) and (min-width: 36rem) {
   .app { flex-direction: row }
   .toasts { --toasts-inset: auto auto 1rem 1rem }

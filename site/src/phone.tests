@@ -107,6 +107,7 @@ test "every flaw and spot is whole and fits a thumb on a zoomed phone" {
     expect choices.size == 15 and choices.filter(it => it.x < 0.0 or it.x + it.width > 277.0) == []
     expect choices.all(choice => choices.count(other => other.overlaps(choice)) == 1)
     expect_thumb_sized(tab, ".mark-picker button")
+    expect_each_encloses(tab, ".sheet-body", ".mark-picker")
     expect not tab.overflows_horizontally(css(".sheet-body"))
   }
 

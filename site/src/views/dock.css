@@ -37,6 +37,13 @@
 .slot small { font-size: 0.9375rem; font-weight: 500; white-space: nowrap; color: var(--soft-ink) }
 .blank { flex: none; display: grid; place-items: center; width: var(--die-size); height: var(--die-size); border-radius: 50%; background: var(--paper) }
 
+@media (width < 360px) {
+  .dock { --die-size: 2rem }
+  .pair { padding-inline: 0.375rem }
+  .verdict { gap: 0.5rem; padding-inline: 0.5rem }
+  .verdict :global(svg) { width: 2rem; height: 2rem }
+}
+
 @media (orientation: landscape) and (min-width: 36rem) {
   .dock { width: clamp(20.25rem, 36vw, 28rem); overflow-y: auto; border-top: none; border-left: 3px solid var(--ink) }
 

@@ -18,6 +18,14 @@
 .unmarked button { border: 1px dashed var(--soft-ink); border-radius: 0.625rem }
 .unmarked button[aria-pressed="true"] { border: 4px solid var(--ink); background: color-mix(in srgb, var(--highlight) 70%, transparent) }
 
+/* The penny can't shrink if its spots are to fit a thumb, so the flaws wrap to the room that's left. */
+@media (width < 360px) {
+  .mark-picker { gap: 0.375rem }
+  .mark-picker .flaws { flex: 0 1 11.25rem; grid-template-columns: repeat(auto-fit, minmax(2.75rem, 1fr)); gap: 0.375rem }
+  .mark-picker .flaws button { height: 2.75rem; min-height: 0; padding: 0.1rem }
+  .penny { flex: 0 0 8.75rem }
+}
+
 /* The penny is a picture and keeps its colors, so its spots are drawn in ink, on white. */
 @media (forced-colors: active) {
   .flaws button[aria-pressed="true"] { forced-color-adjust: none; border-color: CanvasText; background: CanvasText }
