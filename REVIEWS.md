@@ -1,5 +1,8 @@
 # Reviews
 
+Points 1, 9, 10, 11 and 14 have since been mended, and README.md has their rules. On point 3, the owner
+has confirmed that a corrected side counts its new die as its original. The others stay as they are.
+
 ## 2027-01-08, at 0997e9d
 
 **No bug found.** I drove the built site in Chromium, by touch, at 360 by 640 and sideways. No real
