@@ -28,10 +28,13 @@ pub view CoinList() {
 
   live columns = [
     data_table.column("number", "No.", sortable: false),
-    data_table.column("front", "Dies", sortable: false, also_shows: ["back", "note", "other_terms"]),
+    data_table.column("front", "Dies", sortable: false, also_shows: [
+      "back", "note", "other_terms",
+    ]),
     data_table.column("edit", "Edit", sortable: false, has_data: false),
   ]
-  live table = data_table.table(@rows, row => "{row.number}", @columns, @query, on.query: @query = value)
+  live table =
+    data_table.table(@rows, row => "{row.number}", @columns, @query, on.query: @query = value)
 
   <SheetBody title="My coins">
     <data_table.Search table={@table} label="Search coins"/>

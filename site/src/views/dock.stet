@@ -86,11 +86,7 @@ pub view HeadlineIcon(headline: Headline) {
 view Slot(side: Side) {
   if hand.trial.pick(side) is some(pick) {
     telltale = cabinet.owned.telltale(pick)
-    <button
-      class="slot"
-      aria-label="Edit {telltale.name}"
-      on.click={sheets.edit_pick(side, pick)}
-    >
+    <button class="slot" aria-label="Edit {telltale.name}" on.click={sheets.edit_pick(side, pick)}>
       <DieArt side={side} flaw={telltale.flaw} spot={telltale.spot}/>
       <span>
         <strong><bdi>{telltale.name}</bdi></strong>
