@@ -3,7 +3,7 @@ import json
 import test_tabs { BrowserTab, open_tab }
 import ./helpers {
   add_die, begin_merge, coins_found, drawn_lines, listed, open_die, press, rename_die, restore,
-  text_of, totals, try_pair, verdict,
+  store_text, text_of, totals, try_pair, verdict,
 }
 import ./rules/dies { Telltale }
 import ./rules/sample { sample_collection }
@@ -85,7 +85,7 @@ fn two_kings() -> Text {
 test "a collection with two such names opens with both dies, which can be merged and parted" {
   tab = open_tab("/")
   if each(true, false) {
-    tab.store(:unsent, "collection", two_kings())
+    store_text(tab, two_kings())
     tab.reload()
   } else {
     restore(tab, two_kings())
@@ -107,7 +107,7 @@ test "a collection with two such names opens with both dies, which can be merged
 
 test "either of two such dies can have its mark changed, but can't be given the other's name" {
   tab = open_tab("/")
-  tab.store(:unsent, "collection", two_kings())
+  store_text(tab, two_kings())
   if each(false, true) {
     begin_merge(tab, "Front", "King’s nose", "King's nose")
     press(tab, ["Merge dies"])

@@ -1,8 +1,7 @@
 // My coins finds a coin by the words that the page writes for it, or once wrote.
-import json
 import random
 import test_tabs { css, open_tab }
-import ./helpers { begin_merge, coins_found, open_die, press, seed_count }
+import ./helpers { begin_merge, coins_found, open_die, press, seed_count, store }
 import ./rules/coins { Coin }
 import ./rules/collection { Collection }
 import ./rules/dies { DieId, Name, Telltale }
@@ -76,7 +75,7 @@ test "whatever was merged, each row's words and each die's name find just their 
   set_time_limit(120s)
   owned = draw_collection(each(0..seed_count))
   tab = open_tab("/")
-  tab.store(:unsent, "collection", json.encode(owned))
+  store(tab, owned)
   press(tab, ["My coins"])
   pairs = tab.texts(css("td strong"))
   for at, coin in owned.coins.reversed() {
@@ -97,7 +96,7 @@ test "a note is still found by its own number or plus, and a number however it's
   owned.write_note(7, "Twin of No. 5, VF+")
   owned.write_note(10, "Ærø, 2.25 g")
   tab = open_tab("/")
-  tab.store(:unsent, "collection", json.encode(owned))
+  store(tab, owned)
   press(tab, ["My coins"])
   expect coins_found(tab, "No. 5") == "7 | 5"
   expect coins_found(tab, "No. 5 twin") == "7"
@@ -110,7 +109,7 @@ test "a number is found from any page of a long list, which comes back when the 
   var owned = sample_collection()
   for _ in 0..18 { _ = owned.keep(:known(DieId(1)), :known(DieId(2))) }
   tab = open_tab("/")
-  tab.store(:unsent, "collection", json.encode(owned))
+  store(tab, owned)
   press(tab, ["My coins", "Next page"])
   expect tab.texts(css("tbody tr > :first-child")) == ["5", "4", "3", "2", "1"]
   expect coins_found(tab, "No. 30") == "30" and coins_found(tab, "No. 31") == ""

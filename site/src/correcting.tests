@@ -2,18 +2,15 @@
 import json
 import test_tabs { BrowserTab, css, open_tab, wait }
 import ./helpers {
-  begin_merge, drawn_lines, has_sheet, listed, open_die, open_small_phone, press, rename_die,
-  sample_lines, tap_beside, text_of, totals, try_pair, verdict,
+  begin_merge, change_elsewhere, drawn_lines, has_sheet, listed, open_die, open_small_phone, press,
+  refusal, rename_die, sample_lines, saved_text, tap_beside, text_of, totals, try_pair, verdict,
 }
-import ./rules/changes { Change, apply }
+import ./rules/changes { Change }
 import ./rules/coins { Correction }
-import ./rules/collection { Collection }
 import ./rules/dies { DieId, Telltale }
 import ./rules/sample { sample_collection }
 
 with test_tabs
-
-const refusal = "That can't be done, since the collection has changed."
 
 const ring_nose = DieId(8)
 const chipped_crown = DieId(9)
@@ -32,14 +29,12 @@ fn change(tab: BrowserTab, side: Str, name: Str) {
 // The two dies and the note.
 fn sheet(tab: BrowserTab) -> Text { "{text_of(tab, ".face strong")} | {tab.value("Note")}" }
 
-fn saved(tab: BrowserTab) -> Text? { tab.stored(:unsent, "collection") }
-
 test "a changed back outlasts a reload, and the verdicts follow it" {
   set_time_limit(120s)
   tab = open_coin(5)
   change(tab, "back", "Hollow heart")
   expect sheet(tab) == "Ring nose | Hollow heart | Sharp portrait"
-  expect saved(tab) is none and drawn_lines(tab) == sample_lines
+  expect saved_text(tab) is none and drawn_lines(tab) == sample_lines
   press(tab, ["Save"])
   expect tab.is_visible("Saved coin No. 5 as Ring nose + Hollow heart.")
   tab.reload()
@@ -87,7 +82,7 @@ test "both dies and the note are saved as one step" {
   try_pair(tab, "Ring nose", "Rim crack")
   expect verdict(tab) == "Duplicate | You own 1 of this pair: No. 1 (Looked again)."
   press(tab, ["Dismiss", "More", "Undo last change"])
-  expect saved(tab) == json.encode(sample_collection())
+  expect saved_text(tab) == json.encode(sample_collection())
   press(tab, ["My coins", "Edit coin 1"])
   expect sheet(tab) == "Cracked crown | Broken arm | Grandad's, worn smooth"
 }
@@ -137,7 +132,7 @@ test "every way out of the search returns to the sheet as it was, time after tim
     expect tab.bounding_box("Save") == place
   }
 
-  expect saved(tab) is none
+  expect saved_text(tab) is none
 }
 
 test "a tap beside a changed sheet does nothing, Cancel forgets it, and its own die is no change" {
@@ -147,7 +142,7 @@ test "a tap beside a changed sheet does nothing, Cancel forgets it, and its own 
   tap_beside(tab)
   expect sheet(tab) == "Split chin | Rim crack | Spring fair, £45"
   press(tab, ["Cancel", "Edit coin 4"])
-  expect sheet(tab) == "Split chin | Low moon | Spring fair, £45" and saved(tab) is none
+  expect sheet(tab) == "Split chin | Low moon | Spring fair, £45" and saved_text(tab) is none
   change(tab, "back", "Low moon")
   press(tab, ["Save", "Done", "More"])
   expect tab.is_disabled("Undo last change") and drawn_lines(tab) == sample_lines
@@ -199,14 +194,6 @@ test "a pick that another tab renames is let go, and the note can still be saved
   expect verdict(tab) == "Duplicate | You own 1 of this pair: No. 5 (Checked)."
 }
 
-// Returns what's then saved.
-fn change_elsewhere(tab: BrowserTab, changes: [Change], is_heard: Bool = true) -> Text {
-  var elsewhere = json.decode<Collection>(saved(tab) else json.encode(sample_collection()))
-  for it in changes { _ = apply(edit elsewhere, it) }
-  tab.store(:unsent, "collection", json.encode(elsewhere), is_heard: is_heard)
-  json.encode(elsewhere)
-}
-
 type Timing = on_sheet | in_search | unheard
 
 test "only that pick is let go, however its die changes and whenever this tab finds out" {
@@ -225,11 +212,11 @@ test "only that pick is let go, however its die changes and whenever this tab fi
   theirs = change_elsewhere(tab, changes, is_heard: timing != :unheard)
   if timing == :in_search { press(tab, ["Cancel"]) }
   if timing == :unheard { press(tab, ["Save"]) }
-  expect tab.is_visible(refusal) == (timing == :unheard) and saved(tab) == theirs
+  expect tab.is_visible(refusal) == (timing == :unheard) and saved_text(tab) == theirs
   expect sheet(tab) == "Ring nose | Low moon | Checked"
 
   press(tab, ["Save", "Edit coin 5"])
-  expect sheet(tab) == "Ring nose | Low moon | Checked" and saved(tab) != theirs
+  expect sheet(tab) == "Ring nose | Low moon | Checked" and saved_text(tab) != theirs
 }
 
 test "a pick outlasts another tab's change to something else, even a merge that moves the coin" {
@@ -240,7 +227,7 @@ test "a pick outlasts another tab's change to something else, even a merge that 
     :correct(1, Correction { note: "Sold" }),
     :merge(ring_nose, chipped_crown),
   ]
-  _ = change_elsewhere(tab, changes, is_heard: each(true, false))
+  change_elsewhere(tab, changes, is_heard: each(true, false))
   press(tab, ["Save", "Edit coin 5"])
   expect sheet(tab) == "Collar cross | Stray pellet | Sharp portrait"
   press(tab, ["Cancel", "Edit coin 1"])
@@ -263,5 +250,5 @@ test "a correction never overwrites another tab's, nor brings back a coin that i
     expect not has_sheet(tab)
   }
 
-  expect saved(tab) == theirs
+  expect saved_text(tab) == theirs
 }

@@ -1,9 +1,9 @@
 // Each count shows on its own line. These need real layout, and so they run in Chromium.
-import json
 import random
 import test_tabs { BoundingBox, BrowserTab, css }
 import ./helpers {
-  draw_text, drawn_paths, open_phone, pair_at_ends, screens, seed_count, text_of, try_pair,
+  draw_text, drawn_paths, open_phone, open_small_phone, pair_at_ends, screens, seed_count, store,
+  text_of, try_pair,
 }
 import ./rules/collection { Collection }
 import ./rules/dies { Name, Pick, Telltale }
@@ -24,7 +24,7 @@ fn fresh(name: Str) -> Pick {
   :fresh(Telltale { name: Name.of(name) else panic("it's too long") })
 }
 
-fn store(tab: BrowserTab, holdings: [Holding]) {
+fn collection_of(holdings: [Holding]) -> Collection {
   var owned = Collection("Test"), fronts = Map<Text, Pick>(), backs = Map<Text, Pick>()
   for (front, back, coin_count) in holdings {
     for _ in 0..coin_count {
@@ -33,7 +33,7 @@ fn store(tab: BrowserTab, holdings: [Holding]) {
     }
   }
 
-  tab.store(:unsent, "collection", json.encode(owned))
+  owned
 }
 
 // Follows a drawn path across the screen, as a row of dots.
@@ -86,21 +86,21 @@ fn expect_plain_tags(tab: BrowserTab, holdings: [Holding]) {
 
 test "two lines that cross each show their own count" {
   set_time_limit(120s)
-  tab = open_phone(width: 360, height: 640)
-  store(tab, crossed)
+  tab = open_small_phone()
+  store(tab, collection_of(crossed))
   expect text_of(tab, ".count") == "×3 | ×2"
   expect_plain_tags(tab, crossed)
 
   more: List<Holding> = [("Cracked crown", "Broken arm", 3), ("Long curl", "Low moon", 4)]
-  store(tab, crossed + more)
+  store(tab, collection_of(crossed + more))
   expect text_of(tab, ".count") == "×4 | ×5 | ×3 | ×2"
   expect_plain_tags(tab, crossed + more)
 }
 
 test "a trial's tag doesn't hide the count of a line that it crosses" {
   set_time_limit(120s)
-  tab = open_phone(width: 360, height: 640)
-  store(tab, crossed[..3])
+  tab = open_small_phone()
+  store(tab, collection_of(crossed[..3]))
   try_pair(tab, "Long curl", "Broken arm")
   expect text_of(tab, ".verdict h2") == "New pairing"
   expect text_of(tab, ".trial-tag") == "New" and text_of(tab, ".count") == "×3"
@@ -120,7 +120,7 @@ test "in any diagram, with any trial and on any screen, each tag is plain to rea
   })
 
   tab = open_phone()
-  store(tab, holdings)
+  store(tab, collection_of(holdings))
   for has_trial in [false, true] {
     if has_trial { try_pair(tab, holdings[0].0, holdings[seed].1) }
     for (width, height) in screens {
@@ -139,7 +139,7 @@ test "two fronts by two backs show every count, however long the counts and the 
   (first, second) = ("{stem}1", "{stem}2")
   holdings = [(first, first, 10), (second, second, 2), (first, second, 1000), (second, first, 100)]
   tab = open_phone()
-  store(tab, holdings)
+  store(tab, collection_of(holdings))
   for (width, height) in screens {
     tab.resize(width, height)
     expect text_of(tab, ".count") == "×10 | ×2 | ×1000 | ×100"
@@ -152,7 +152,7 @@ test "the counts that sit beside a die stay off the tallest names" {
   tall = "‱‱‱‱ ".repeat(5) + "‱‱"
   holdings: List<Holding> = List.filled_by(7, at => (tall, "{tall}{at}", at + 2))
   tab = open_phone(width: each(360, 320, 280))
-  store(tab, holdings)
+  store(tab, collection_of(holdings))
   expect tab.count(css(".count")) == 7
   expect_plain_tags(tab, holdings)
 }
@@ -160,8 +160,8 @@ test "the counts that sit beside a die stay off the tallest names" {
 test "a crowded chain leaves out some counts, and keeps their lines thick" {
   set_time_limit(120s)
   holdings: List<Holding> = List.filled_by(9, at => ("Die {at % 3}", "Die {at / 3}", at + 2))
-  tab = open_phone(width: 360, height: 640)
-  store(tab, holdings)
+  tab = open_small_phone()
+  store(tab, collection_of(holdings))
   expect tab.count(css(".count")) == 2 and tab.count(css(".line.several")) == 9
   expect_plain_tags(tab, holdings)
 }

@@ -1,7 +1,7 @@
 import test_tabs { css, open_tab }
 import ./helpers {
-  begin_merge, drawn_lines, open_die, press, rename_die, sample_lines, sample_totals, text_of,
-  totals, try_pair,
+  begin_merge, drawn_lines, has_sheet, open_die, press, rename_die, sample_lines, sample_totals,
+  text_of, totals, try_pair,
 }
 
 with test_tabs
@@ -66,9 +66,9 @@ test "a die that another tab merges away leaves the trial, and its sheet stays c
   press(first, [each("Rename", "Merge")])
   begin_merge(second, "Front", "Chipped crown", "Cracked crown")
   press(second, ["Merge dies"])
-  expect first.count(css("dialog")) == 0 and first.is_visible("Coin in hand? Tap its two dies.")
+  expect not has_sheet(first) and first.is_visible("Coin in hand? Tap its two dies.")
   press(second, ["Undo"])
-  expect first.count(css("dialog")) == 0
+  expect not has_sheet(first)
 }
 
 test "after a reload, a pick and its sheet outlast another tab's change to a different die" {
@@ -95,7 +95,7 @@ test "a coin's sheet closes if another tab renames either of its dies, and its n
   first.type("Note", "Sold")
   (side, name) = each(("Back", "Broken arm"), ("Front", "Cracked crown"))
   rename_die(second, side, name, "Bent arm")
-  expect first.count(css("dialog")) == 0
+  expect not has_sheet(first)
   press(first, ["My coins", "Edit coin 1"])
   expect first.value("Note") == "Grandad's, worn smooth"
 }
@@ -109,5 +109,5 @@ test "a coin's sheet closes if another tab renames the die that a merge has move
   press(first, ["My coins", "Edit coin 1"])
   expect first.has_text(css("dialog"), kept)
   rename_die(second, side, kept, "Bent arm")
-  expect first.count(css("dialog")) == 0
+  expect not has_sheet(first)
 }

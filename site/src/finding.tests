@@ -2,7 +2,8 @@
 import json
 import test_tabs { css, wait }
 import ./helpers {
-  add_die, begin_merge, chosen, listed, open_die, open_small_phone, press, try_pair, verdict,
+  add_die, begin_merge, chosen, listed, open_die, open_small_phone, press, saved_text, store_text,
+  try_pair, verdict,
 }
 import ./rules/sample { sample_collection }
 
@@ -84,12 +85,12 @@ test "picking a row gives its verdict, and saves nothing" {
   set_time_limit(120s)
   tab = open_small_phone()
   saved = json.encode(sample_collection())
-  tab.store(:unsent, "collection", saved)
+  store_text(tab, saved)
   press(tab, ["Front: Cracked crown", "Find or add a back die", "Crack"])
   expect listed(tab) == "Broken arm | Owned ×2 | Rim crack | Bridge"
   press(tab, ["Bottom left", css("[role=option]", showing: "Rim crack")])
   expect verdict(tab) == "Bridge! | Joins Chain A and Chain C into one chain of 7 dies."
-  expect tab.stored(:unsent, "collection") == saved
+  expect saved_text(tab) == saved
 }
 
 test "a twin is found by its mark, among the other dies" {

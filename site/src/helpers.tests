@@ -1,7 +1,11 @@
-// These work the page, and read it back, as a person would.
+// These work the page, and read it back, as a person would. The last few reach what it has saved.
+import json
 import random
 import test_tabs { BoundingBox, BrowserTab, css, open_blank_tab, wait }
+import ./rules/changes { Change, apply }
+import ./rules/collection { Collection }
 import ./rules/dies { Flaw, Spot }
+import ./rules/sample { sample_collection }
 
 pub const sample_totals = "12 coins · 14 dies · 3 chains"
 
@@ -18,6 +22,8 @@ pub const sample_lines: List<Text> = [
   "Split chin + Low moon",
   "Split chin + Wedge foot",
 ]
+
+pub const refusal = "That can't be done, since the collection has changed."
 
 pub fn text_of(tab: BrowserTab, selector: Str) -> Text { tab.texts(css(selector)).join(" | ") }
 
@@ -190,4 +196,31 @@ pub fn expect_line_joins_picks(tab: BrowserTab) {
   expect line.overlaps(front) and line.overlaps(back)
   expect (line.y - front.y - front.height / 2.0).abs() < 2.0
   expect (line.y + line.height - back.y - back.height / 2.0).abs() < 2.0
+}
+
+// This is none until something has been saved.
+pub fn saved_text(tab: BrowserTab) -> Text? { tab.stored(:unsent, "collection") }
+
+pub fn saved_collection(tab: BrowserTab) -> Collection {
+  json.decode<Collection>(saved_text(tab) else return sample_collection())
+}
+
+// The page takes this for another tab's save. A tab that's asleep doesn't hear of it.
+pub fn store_text(tab: BrowserTab, text: Str, is_heard: Bool = true) {
+  tab.store(:unsent, "collection", text, is_heard: is_heard)
+}
+
+pub fn store(tab: BrowserTab, owned: Collection) { store_text(tab, json.encode(owned)) }
+
+// Makes the changes as another tab would, and returns the text that's then saved.
+pub fn change_elsewhere(
+  tab: BrowserTab,
+  changes: [Change],
+  is_heard: Bool = true,
+) -> ignorable Text {
+  var elsewhere = saved_collection(tab)
+  for change in changes { _ = apply(edit elsewhere, change) }
+  text = json.encode(elsewhere)
+  store_text(tab, text, is_heard: is_heard)
+  text
 }

@@ -1,7 +1,8 @@
 import json
 import test_tabs { css, open_tab }
 import ./helpers {
-  add_die, drawn_lines, press, sample_lines, sample_totals, text_of, totals, try_pair, verdict,
+  add_die, drawn_lines, press, sample_lines, sample_totals, saved_text, store_text, text_of, totals,
+  try_pair, verdict,
 }
 import ./rules/sample { sample_collection }
 
@@ -66,23 +67,23 @@ fn sample_with_used_up(counter: Str) -> Text {
 test "a coin is refused if no number is left for it, and its trial stays" {
   tab = open_tab("/")
   saved = sample_with_used_up(`"next_coin":13`)
-  tab.store(:unsent, "collection", saved)
+  store_text(tab, saved)
   try_pair(tab, "Ring nose", "Low moon")
   press(tab, ["Keep coin"])
   expect tab.is_visible("No number is left for another coin.")
   expect text_of(tab, ".verdict h2") == "Bridge!" and totals(tab) == sample_totals
-  expect tab.stored(:unsent, "collection") == saved
+  expect saved_text(tab) == saved
 }
 
 test "with no number left for a die, only a coin with a sketched one is refused" {
   tab = open_tab("/")
   saved = sample_with_used_up(`"next_die":15`)
-  tab.store(:unsent, "collection", saved)
+  store_text(tab, saved)
   add_die(tab, "front", "Squint")
   press(tab, ["Back: Low moon", "Keep coin"])
   expect tab.is_visible("No number is left for a new die.")
   expect drawn_lines(tab, ".trial-line") == ["Squint + Low moon"]
-  expect tab.stored(:unsent, "collection") == saved
+  expect saved_text(tab) == saved
 
   press(tab, ["Front: Ring nose", "Keep coin"])
   expect totals(tab) == "13 coins · 14 dies · 2 chains"

@@ -1,9 +1,8 @@
 // The lists of dies fit a small phone. These need real layout, and so they run in Chromium.
-import json
 import test_tabs { BrowserTab, css, wait }
 import ./helpers {
   encloses, expect_each_encloses, expect_on_screen, expect_thumb_sized, open_small_phone, press,
-  screens,
+  screens, store,
 }
 import ./rules/collection { Collection }
 import ./rules/dies { DieId, Flaw, Name, Spot, Telltale }
@@ -29,7 +28,7 @@ fn merge_two_cracks(edit owned: Collection) {
 
 fn open_listing(owned: Collection, listing: Listing, twin: Str = "Ring nose") -> BrowserTab {
   tab = open_small_phone()
-  tab.store(:unsent, "collection", json.encode(owned))
+  store(tab, owned)
   press(tab, ["Back: Broken arm"])
   match listing {
     :finder => press(tab, ["Find or add a front die"])

@@ -1,9 +1,9 @@
 // Every name shows whole. These need real layout, and so they run in Chromium.
-import json
 import test_tabs { BrowserTab, css, wait }
 import ./helpers {
   begin_merge, draw_text, encloses, expect_each_encloses, expect_line_joins_picks, expect_on_screen,
-  expect_thumb_sized, open_phone, press, rename_die, screens, seed_count, text_of, try_pair,
+  expect_thumb_sized, open_phone, open_small_phone, press, rename_die, screens, seed_count, store,
+  text_of, try_pair,
 }
 import ./rules/dies { Name, Pick, Telltale }
 import ./rules/names { read_name }
@@ -29,7 +29,7 @@ test "names that differ only at the end show whole on a phone, picked or not" {
     ["Cracked crown, left pellet", "Cracked crown, left annulet"],
     ["WWWWWWWWWWWWWWWWWWWWWWWWWWWW", "WWWWWWWWWWWWWWWWWWWWWWWWWWWM"],
   )
-  tab = open_phone(width: 360, height: 640)
+  tab = open_small_phone()
   rename_die(tab, "Front", "Cracked crown", twins[0])
   rename_die(tab, "Front", "Ring nose", twins[1])
   press(tab, ["Dismiss"])
@@ -52,7 +52,7 @@ test "any names that are accepted show whole, on any screen" {
   }
 
   tab = open_phone()
-  tab.store(:unsent, "collection", json.encode(owned))
+  store(tab, owned)
   try_pair(tab, owned.name(owned.coins[0].front.die), owned.name(owned.coins[5].back.die))
   for (width, height) in screens {
     tab.resize(width, height)
@@ -64,7 +64,7 @@ test "any names that are accepted show whole, on any screen" {
 
 test "a die stays in view when its new name stretches the diagram" {
   set_time_limit(120s)
-  tab = open_phone(width: 360, height: 640)
+  tab = open_small_phone()
   rename_die(tab, "Front", "Collar cross", "W".repeat(28))
   wait(1s)
   expect_each_encloses(tab, ".tabletop", ".marker[aria-pressed=true]")
@@ -72,7 +72,7 @@ test "a die stays in view when its new name stretches the diagram" {
 
 test "the widest name fits the sheets and the notices" {
   set_time_limit(120s)
-  tab = open_phone(width: 360, height: 640)
+  tab = open_small_phone()
   rename_die(tab, "Front", "Ring nose", "W".repeat(28))
   expect not tab.overflows_horizontally(css(".toast"))
   expect_on_screen(tab, ".toast, .toast button")
@@ -88,8 +88,8 @@ test "the widest names show whole as a coin is corrected, clear of buttons that 
   widest: Name = "WWWWWWWWWWWWWWWWWWWWWWWWWWWW"
   owned.rename(owned.coins[0].front.die, Telltale { name: widest })
   owned.rename(owned.coins[1].back.die, Telltale { name: widest })
-  tab = open_phone(width: 360, height: 640)
-  tab.store(:unsent, "collection", json.encode(owned))
+  tab = open_small_phone()
+  store(tab, owned)
   press(tab, ["My coins", "Edit coin 1", "Change back"])
   expect_each_encloses(tab, "[role=option]", "strong")
   press(tab, [css("[role=option] strong", text: widest)])
@@ -124,8 +124,8 @@ test "the parts still line up at the foot of a long diagram that's stretched" {
     _ = owned.keep(fresh, fresh)
   }
 
-  tab = open_phone(width: 360, height: 640)
-  tab.store(:unsent, "collection", json.encode(owned))
+  tab = open_small_phone()
+  store(tab, owned)
   try_pair(tab, "Moneyer Walter, barred 299", "Moneyer Walter, barred 300")
   for (width, height) in screens {
     tab.resize(width, height)

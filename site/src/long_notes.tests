@@ -2,8 +2,8 @@
 import json
 import test_tabs { BrowserTab, css }
 import ./helpers {
-  draw_text, expect_each_encloses, expect_on_screen, expect_thumb_sized, open_phone, press, screens,
-  seed_count, text_of, try_pair, verdict,
+  draw_text, expect_each_encloses, expect_on_screen, expect_thumb_sized, has_sheet, open_phone,
+  open_small_phone, press, saved_text, screens, seed_count, store, text_of, try_pair, verdict,
 }
 import ./rules/collection { Collection }
 import ./rules/dies { Telltale }
@@ -36,7 +36,7 @@ fn expect_to_reach_last_note(tab: BrowserTab) {
 
 test "a third note is never cut off, and all three are a tap away" {
   set_time_limit(120s)
-  tab = open_phone(width: 360, height: 640)
+  tab = open_small_phone()
   try_pair(tab, "Cracked crown", "Broken arm")
   press(tab, ["Keep coin", "My coins", "Edit coin 13"])
   tab.type("Note", "Good fine, £85, York fair")
@@ -55,8 +55,8 @@ test "twelve long notes can be read without losing the trial" {
   var owned = sample_with(List.filled(10, note))
   owned.write_note(1, note)
   owned.write_note(8, note)
-  tab = open_phone(width: 360, height: 640)
-  tab.store(:unsent, "collection", json.encode(owned))
+  tab = open_small_phone()
+  store(tab, owned)
   try_pair(tab, "Cracked crown", "Broken arm")
   expect text_of(tab, always_shown) == "Duplicate | Dismiss | Keep coin"
   expect_on_screen(tab, always_shown)
@@ -65,9 +65,9 @@ test "twelve long notes can be read without losing the trial" {
   expect_to_reach_last_note(tab)
 
   if each(true, false) { tab.click("Done") } else { tab.press("escape") }
-  expect tab.count(css("dialog")) == 0 and verdict(tab) == "Duplicate | You own 12 of this pair."
+  expect not has_sheet(tab) and verdict(tab) == "Duplicate | You own 12 of this pair."
   expect text_of(tab, ".marker[aria-pressed=true]") == "Cracked crown | Broken arm"
-  expect tab.stored(:unsent, "collection") == json.encode(owned)
+  expect saved_text(tab) == json.encode(owned)
 }
 
 test "any notes show whole and oldest first, or else none does until a tap" {
@@ -82,7 +82,7 @@ test "any notes show whole and oldest first, or else none does until a tap" {
   var owned = sample_with(notes)
   owned.rename(owned.coins[0].front.die, Telltale { name: "WWWWWWWWWWWWWWWWWWWWWWWWWWWW" })
   tab = open_phone()
-  tab.store(:unsent, "collection", json.encode(owned))
+  store(tab, owned)
   try_pair(tab, owned.name(owned.coins[0].front.die), "Broken arm")
 
   opening = "Duplicate | You own {expected.size} of this pair"
@@ -125,10 +125,10 @@ test "the other verdicts show whole too" {
 
 test "notes that fit need no tap, as the screen and the notes change" {
   set_time_limit(120s)
-  tab = open_phone(width: 360, height: 640)
+  tab = open_small_phone()
   try_pair(tab, "Cracked crown", "Broken arm")
   expect verdict(tab).ends_with("No. 8 (Clipped).") and not tab.is_visible("Show notes")
-  tab.store(:unsent, "collection", json.encode(sample_with(["Good fine, £85, York fair"])))
+  store(tab, sample_with(["Good fine, £85, York fair"]))
   expect tab.is_visible("Show notes")
   tab.resize(650, 900)
   expect verdict(tab).ends_with("York fair).") and not tab.is_visible("Show notes")
@@ -140,11 +140,11 @@ test "notes that fit need no tap, as the screen and the notes change" {
 test "the notes close if another tab removes the pair's coins, and the trial goes on" {
   set_time_limit(120s)
   var owned = sample_with(["Good fine, £85, York fair"])
-  tab = open_phone(width: 360, height: 640)
-  tab.store(:unsent, "collection", json.encode(owned))
+  tab = open_small_phone()
+  store(tab, owned)
   try_pair(tab, "Cracked crown", "Broken arm")
   press(tab, ["Show notes"])
   for number in [1, 8, 13] { owned.remove_coin(number) }
-  tab.store(:unsent, "collection", json.encode(owned))
-  expect tab.count(css("dialog")) == 0 and text_of(tab, ".verdict h2") == "New pairing"
+  store(tab, owned)
+  expect not has_sheet(tab) and text_of(tab, ".verdict h2") == "New pairing"
 }

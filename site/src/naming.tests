@@ -2,7 +2,10 @@
 import json
 import random
 import test_tabs { BrowserTab, css, open_tab }
-import ./helpers { add_die, begin_merge, open_die, press, rename_die, seed_count, text_of, totals }
+import ./helpers {
+  add_die, begin_merge, change_elsewhere, open_die, press, refusal, rename_die, saved_text,
+  seed_count, store, text_of, totals,
+}
 import ./rules/collection { Collection }
 import ./rules/dies { DieId, Flaw, Side, Spot, Telltale }
 import ./rules/sample { sample_collection }
@@ -83,13 +86,11 @@ test "a tab that slept through another's rename can't give a second die that nam
   open_die(tab, "Front", "Ring nose")
   press(tab, ["Rename"])
   tab.type("Name", "squint")
-  var elsewhere = sample_collection()
-  elsewhere.rename(DieId(1), Telltale { name: "Squint" })
-  tab.store(:unsent, "collection", json.encode(elsewhere), is_heard: false)
+  theirs = change_elsewhere(tab, [:rename(DieId(1), Telltale { name: "Squint" })], is_heard: false)
   press(tab, ["Save"])
   expect tab.is_visible("Front: Squint") and tab.is_visible("Front: Ring nose")
-  expect tab.is_visible("That can't be done, since the collection has changed.")
-  expect tab.stored(:unsent, "collection") == json.encode(elsewhere)
+  expect tab.is_visible(refusal)
+  expect saved_text(tab) == theirs
 }
 
 fn sketch_and_reopen(tab: BrowserTab, typed: Str) {
@@ -151,7 +152,7 @@ test "a blank name is never refused, and gets the lowest free number" (
   free = choices.filter(it => not fronts.any(die => die.telltale.name.equals_no_case_ascii(it)))
 
   tab = open_tab("/")
-  tab.store(:unsent, "collection", json.encode(owned))
+  store(tab, owned)
   if is_renaming {
     press(tab, ["Front: Cracked crown", "Edit Cracked crown", "Rename"])
     tab.type("Name", "")

@@ -2,7 +2,7 @@
 import test_tabs { BrowserTab, css, wait }
 import ./helpers {
   expect_each_encloses, expect_line_joins_picks, expect_on_screen, expect_thumb_sized, listed,
-  open_phone, press, rename_die, sample_totals, totals, try_pair,
+  open_phone, open_small_phone, press, rename_die, sample_totals, totals, try_pair,
 }
 
 with test_tabs
@@ -71,7 +71,7 @@ test "a long list of coins has pages that a thumb can turn" {
 
 test "the lists of dies have clear space between their rows" {
   set_time_limit(120s)
-  tab = open_phone(width: 360, height: 640)
+  tab = open_small_phone()
   rename_die(tab, "Front", "Ring nose", "W".repeat(28))
   press(tab, ["Dismiss"])
   if each(true, false) {

@@ -2,10 +2,10 @@
 import json
 import test_tabs { BrowserTab, css, open_tab, wait }
 import ./helpers {
-  expect_on_screen, expect_thumb_sized, open_phone, press, sample_totals, screens, tap, text_of,
-  totals,
+  change_elsewhere, expect_on_screen, expect_thumb_sized, has_sheet, open_small_phone, press,
+  sample_totals, saved_text, screens, store, tap, text_of, totals,
 }
-import ./rules/changes { Change, apply }
+import ./rules/changes { Change }
 import ./rules/coins { Correction }
 import ./rules/dies { DieId, Telltale }
 import ./rules/sample { sample_collection }
@@ -16,31 +16,31 @@ const question = "dialog.confirm :is(h2, p)"
 
 test "a no returns to what was typed, and a yes removes the coin, with Undo" {
   set_time_limit(120s)
-  tab = open_phone(width: 360, height: 640)
+  tab = open_small_phone()
   press(tab, ["My coins", "Edit coin 1"])
   tab.type("Note", "Sold")
   press(tab, ["Remove this coin"])
   expect text_of(tab, question)
     == "Remove coin No. 1? | Cracked crown + Broken arm, with the note “Grandad's, worn smooth”."
   press(tab, ["Leave it"])
-  expect tab.value("Note") == "Sold" and tab.stored(:unsent, "collection") is none
+  expect tab.value("Note") == "Sold" and saved_text(tab) is none
 
   press(tab, ["Remove this coin", "Remove it"])
   expect totals(tab) == "11 coins · 14 dies · 3 chains" and tab.is_visible("Edit coin 2")
   press(tab, ["Undo"])
-  expect tab.stored(:unsent, "collection") == json.encode(sample_collection())
+  expect saved_text(tab) == json.encode(sample_collection())
 }
 
 test "a double tap only asks, and the question goes if another tab changes the note" {
   set_time_limit(120s)
-  (first, second) = (open_phone(width: 360, height: 640), open_tab("/"))
+  (first, second) = (open_small_phone(), open_tab("/"))
   for tab in [first, second] { press(tab, ["My coins", "Edit coin 3"]) }
   tap(first, "Remove this coin", 2)
   expect first.is_visible("Remove coin No. 3?") and totals(first) == sample_totals
 
   second.type("Note", "Keep")
   press(second, ["Save"])
-  expect first.count(css("dialog")) == 0
+  expect not has_sheet(first)
   press(first, ["My coins", "Edit coin 3"])
   expect first.value("Note") == "Keep"
 }
@@ -48,10 +48,8 @@ test "a double tap only asks, and the question goes if another tab changes the n
 test "a yes removes nothing if another tab has changed that coin in any way, heard or not" {
   set_time_limit(120s)
   (cracked_crown, broken_arm, long_curl, hollow_heart) = (DieId(1), DieId(2), DieId(3), DieId(4))
-  var elsewhere = sample_collection()
-  elsewhere.merge(broken_arm, hollow_heart)
   tab = open_tab("/")
-  tab.store(:unsent, "collection", json.encode(elsewhere))
+  change_elsewhere(tab, [:merge(broken_arm, hollow_heart)])
   press(tab, ["My coins", "Edit coin 1", "Remove this coin"])
   expect tab.has_text(css(question), "Cracked crown + Hollow heart")
 
@@ -63,10 +61,9 @@ test "a yes removes nothing if another tab has changed that coin in any way, hea
     Change.merge(cracked_crown, long_curl),
     Change.unmerge(broken_arm),
   )
-  _ = apply(edit elsewhere, change)
-  tab.store(:unsent, "collection", json.encode(elsewhere), is_heard: each(true, false))
+  theirs = change_elsewhere(tab, [change], is_heard: each(true, false))
   if tab.is_visible("Remove it") { press(tab, ["Remove it"]) }
-  expect tab.stored(:unsent, "collection") == json.encode(elsewhere)
+  expect saved_text(tab) == theirs
 }
 
 test "Escape answers no, and a coin with no note is said to have none" {
@@ -83,8 +80,8 @@ test "Escape answers no, and a coin with no note is said to have none" {
 fn ask_about_long_note() -> BrowserTab {
   var owned = sample_collection()
   owned.write_note(1, "W".repeat(600))
-  tab = open_phone(width: 360, height: 640)
-  tab.store(:unsent, "collection", json.encode(owned))
+  tab = open_small_phone()
+  store(tab, owned)
   press(tab, ["My coins", "Edit coin 1", "Remove this coin"])
   tab
 }

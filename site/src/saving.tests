@@ -3,7 +3,7 @@ import random
 import test_tabs { BrowserTab, css, open_tab }
 import ./helpers {
   add_die, begin_merge, drawn_lines, open_die, press, restore, sample_lines, sample_totals,
-  seed_count, text_of, totals, try_pair,
+  saved_collection, saved_text, seed_count, store_text, text_of, totals, try_pair,
 }
 import ./rules/collection { Collection }
 import ./rules/dies { Telltale }
@@ -52,7 +52,7 @@ test "the question before a restore says what the backup holds, and a no changes
     == "The backup holds Short cross, with {held}. "
       + "Pennies of King Aldric, with 12 coins, will be gone unless you have a backup."
   press(tab, ["Leave it"])
-  expect totals(tab) == sample_totals and tab.stored(:unsent, "collection") is none
+  expect totals(tab) == sample_totals and saved_text(tab) is none
 }
 
 test "the question before a new series names only the collection that will go" {
@@ -78,16 +78,16 @@ test "a trial that's dismissed or abandoned leaves what's saved just as it was" 
   tab = open_tab("/")
   try_pair(tab, "Ring nose", "Low moon")
   press(tab, ["Keep coin"])
-  before = tab.stored(:unsent, "collection")
+  before = saved_text(tab)
   add_die(tab, "front", "Squint")
   press(tab, ["Back: Rim crack"])
   if each(true, false) { tab.click("Dismiss") } else { tab.reload() }
-  expect before is not none and tab.stored(:unsent, "collection") == before
+  expect before is not none and saved_text(tab) == before
 }
 
 test "the page says so when what's saved can't be read" {
   tab = open_tab("/")
-  tab.store(:unsent, "collection", "torn")
+  store_text(tab, "torn")
   tab.reload()
   expect tab.is_visible("Your saved collection couldn't be read, so this is the sample.")
 }
@@ -96,9 +96,9 @@ test "saved data with a die merged into itself isn't opened, and outlasts the ne
   tab = open_tab("/")
   begin_merge(tab, "Front", "Chipped crown", "Cracked crown")
   press(tab, ["Merge dies"])
-  sound = tab.stored(:unsent, "collection") else panic("the merge was saved")
+  sound = saved_text(tab) else panic("the merge was saved")
   damaged = sound.replace(`"merged_into":1`, `"merged_into":9`)
-  tab.store(:unsent, "collection", damaged)
+  store_text(tab, damaged)
   tab.reload()
   expect tab.is_visible("Your saved collection couldn't be read, so this is the sample.")
   try_pair(tab, "Ring nose", "Low moon")
@@ -135,8 +135,7 @@ test "undoing a change that couldn't be saved doesn't erase another tab's coin" 
 }
 
 fn count_saved(tab: BrowserTab, front: Str) -> Int {
-  saved =
-    json.decode<Collection>(tab.stored(:unsent, "collection") else json.encode(sample_collection()))
+  saved = saved_collection(tab)
   saved.coins.count(coin => saved.name(coin.front.die) == front)
 }
 
@@ -187,14 +186,14 @@ test "a coin's sheet closes if another tab restores a backup with another coin o
 
 test "a collection that can't be read can be saved to a file, before and after the next save" {
   tab = open_tab("/")
-  tab.store(:unsent, "collection", "torn")
+  store_text(tab, "torn")
   press(tab, ["More", "Back up or restore"])
   expect not tab.is_visible("Save a backup")
   press(tab, ["Save unread copy 1", "Done"])
   try_pair(tab, "Ring nose", "Low moon")
   press(tab, ["Keep coin"])
 
-  tab.store(:unsent, "collection", "burnt")
+  store_text(tab, "burnt")
   try_pair(tab, "Ring nose", "Low moon")
   press(tab, ["Keep coin", "More", "Back up or restore"])
   expect tab.is_visible("Save a backup")
@@ -204,7 +203,7 @@ test "a collection that can't be read can be saved to a file, before and after t
 
 test "a coin that couldn't be saved can be backed up, even if what's saved can't be read" {
   tab = open_tab("/")
-  if each(false, true) { tab.store(:unsent, "collection", "torn") }
+  if each(false, true) { store_text(tab, "torn") }
   tab.set_storage_full(true)
   try_pair(tab, "Ring nose", "Low moon")
   press(tab, ["Keep coin", "More", "Back up or restore", "Save a backup"])

@@ -1,15 +1,15 @@
 // A tap beside a sheet closes it, unless that would lose something. These run in Chromium.
 import test_tabs { BrowserTab, css, wait }
 import ./helpers {
-  add_die, begin_merge, chosen, has_sheet, listed, open_die, open_phone, press, tap_beside,
-  try_pair,
+  add_die, begin_merge, chosen, has_sheet, listed, open_die, open_phone, open_small_phone, press,
+  tap_beside, try_pair,
 }
 
 with test_tabs
 
 test "a tap beside a coin's sheet closes it, until a note is typed" {
   set_time_limit(120s)
-  tab = open_phone(width: 360, height: 640)
+  tab = open_small_phone()
   press(tab, ["My coins", "Edit coin 7"])
   tap_beside(tab)
   expect not has_sheet(tab)
@@ -26,7 +26,7 @@ test "a tap beside a coin's sheet closes it, until a note is typed" {
 
 test "a tap beside a search closes it, but a new die keeps its spot" {
   set_time_limit(120s)
-  tab = open_phone(width: 360, height: 640)
+  tab = open_small_phone()
   press(tab, ["Find or add a front die"])
   tab.type("Search by telltale", "curl")
   tap_beside(tab)
@@ -39,7 +39,7 @@ test "a tap beside a search closes it, but a new die keeps its spot" {
 
 test "a search follows another tab and keeps its mark, and a tap beside it still closes it" {
   set_time_limit(120s)
-  (tab, other) = (open_phone(width: 360, height: 640), open_phone())
+  (tab, other) = (open_small_phone(), open_phone())
   press(tab, ["Front: Ring nose", "Find or add a back die", "Crescent"])
   expect listed(tab) == "Low moon | Bridge"
   for (back, forecast) in [("Hollow heart", "New"), ("Low moon", "Owned ×1")] {
@@ -86,7 +86,7 @@ fn expect_tap_beside_to_do_nothing(tab: BrowserTab) {
 
 test "a tap beside any form closes it just when it's as it opened, but Escape and Cancel always do" {
   set_time_limit(120s)
-  tab = open_phone(width: 360, height: 640)
+  tab = open_small_phone()
   form = Form.all[each(0..Form.all.size)]
   field = open_form(tab, form)
   opened_with = tab.value(field)
@@ -118,7 +118,7 @@ test "a tap beside any form closes it just when it's as it opened, but Escape an
 
 test "a tap beside a question doesn't reach the form under it" {
   set_time_limit(120s)
-  tab = open_phone(width: 360, height: 640)
+  tab = open_small_phone()
   (form, button) = each((Form.note, "Remove this coin"), (Form.new_series, "Start"))
   field = open_form(tab, form)
   tab.type(field, "Sold")
@@ -130,7 +130,7 @@ test "a tap beside a question doesn't reach the form under it" {
 
 test "a tap beside the other sheets closes them, whatever was searched for or chosen" {
   set_time_limit(120s)
-  tab = open_phone(width: 360, height: 640)
+  tab = open_small_phone()
   press(tab, ["My coins"])
   tab.type("Search coins", "moon")
   tap_beside(tab)

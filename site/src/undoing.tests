@@ -1,10 +1,11 @@
 // Undo and redo, and changes that are made by a tab that has missed another's save.
 import json
 import test_tabs { BrowserTab, css, open_tab, wait }
-import ./helpers { add_die, begin_merge, open_die, press, totals, try_pair }
-import ./rules/changes { Change, apply }
+import ./helpers {
+  add_die, begin_merge, change_elsewhere, open_die, press, refusal, saved_collection, saved_text,
+  store_text, totals, try_pair,
+}
 import ./rules/coins { Correction }
-import ./rules/collection { Collection }
 import ./rules/dies { DieId, Telltale }
 import ./rules/sample { sample_collection }
 
@@ -13,16 +14,6 @@ with test_tabs
 const cracked_crown = DieId(1)
 const broken_arm = DieId(2)
 const long_curl = DieId(3)
-
-fn saved_text(tab: BrowserTab) -> Text {
-  tab.stored(:unsent, "collection") else json.encode(sample_collection())
-}
-
-fn change_unheard(tab: BrowserTab, change: Change) {
-  var elsewhere = json.decode<Collection>(saved_text(tab))
-  _ = apply(edit elsewhere, change)
-  tab.store(:unsent, "collection", json.encode(elsewhere), is_heard: false)
-}
 
 // In this order, each has something to act on.
 type Deed =
@@ -90,11 +81,12 @@ fn carry_out(tab: BrowserTab, deed: Deed) { press(tab, [prepare(tab, deed)]) }
 test "every kind of change is undone and redone to just what was saved" {
   set_time_limit(120s)
   tab = open_tab("/")
-  var versions: List<Text> = [saved_text(tab)]
+  var versions: List<Text> = [json.encode(sample_collection())]
   for deed in Deed.all {
     carry_out(tab, deed)
-    expect versions.last() != saved_text(tab)
-    versions.push(saved_text(tab))
+    version = saved_text(tab) else panic("every change is saved")
+    expect versions.last() != version
+    versions.push(version)
   }
 
   for version in reverse versions[..versions.size - 1] {
@@ -133,31 +125,30 @@ test "a tab that slept through another's coin doesn't lose it by an undo or a re
   press(tab, ["Keep coin"])
   button = each("Undo", "Redo")
   if button == "Redo" { press(tab, ["Undo"]) }
-  change_unheard(tab, :keep(:known(cracked_crown), :known(broken_arm)))
-  before = saved_text(tab)
+  theirs =
+    change_elsewhere(tab, [:keep(:known(cracked_crown), :known(broken_arm))], is_heard: false)
   press(tab, [button])
-  expect saved_text(tab) == before
+  expect saved_text(tab) == theirs
 }
 
 test "a tab that slept through another's coin adds to it, and undoes only its own" {
   tab = open_tab("/")
   try_pair(tab, "Ring nose", "Low moon")
-  change_unheard(tab, :keep(:known(cracked_crown), :known(broken_arm)))
-  before = saved_text(tab)
+  theirs =
+    change_elsewhere(tab, [:keep(:known(cracked_crown), :known(broken_arm))], is_heard: false)
   press(tab, ["Keep coin"])
   expect totals(tab) == "14 coins · 14 dies · 2 chains"
   press(tab, ["Undo"])
-  expect saved_text(tab) == before
+  expect saved_text(tab) == theirs
 }
 
 test "two tabs can't merge two dies into each other" {
   tab = open_tab("/")
   begin_merge(tab, "Front", "Long curl", "Cracked crown")
-  change_unheard(tab, :merge(gone: cracked_crown, kept: long_curl))
-  before = saved_text(tab)
+  theirs = change_elsewhere(tab, [:merge(gone: cracked_crown, kept: long_curl)], is_heard: false)
   press(tab, ["Merge dies"])
-  expect tab.is_visible("That can't be done, since the collection has changed.")
-  expect saved_text(tab) == before
+  expect tab.is_visible(refusal)
+  expect saved_text(tab) == theirs
 }
 
 test "no change that's begun on one collection lands on another that has the same numbers" {
@@ -168,8 +159,8 @@ test "no change that's begun on one collection lands on another that has the sam
   button = prepare(tab, Deed.all[at])
 
   differing = each(`"series":"`, `"name":"`)
-  other = saved_text(tab).replace(differing, "{differing}Other ")
-  tab.store(:unsent, "collection", other, is_heard: each(true, false))
+  other = json.encode(saved_collection(tab)).replace(differing, "{differing}Other ")
+  store_text(tab, other, is_heard: each(true, false))
   wait(1s)
   if tab.is_visible(button) and tab.is_enabled(button) { press(tab, [button]) }
   expect saved_text(tab) == other
@@ -181,10 +172,9 @@ test "any change to a coin or a die goes ahead if another tab has changed someth
   tab = open_tab("/")
   for deed in Deed.all.filter(it => it != :start_series) {
     button = prepare(tab, deed)
-    change_unheard(tab, :correct(1, Correction { note: deed.name }))
-    before = saved_text(tab)
+    theirs = change_elsewhere(tab, [:correct(1, Correction { note: deed.name })], is_heard: false)
     press(tab, [button])
-    expect saved_text(tab) != before
+    expect saved_text(tab) != theirs
   }
 }
 
@@ -192,13 +182,13 @@ test "a refused coin or name leaves what was sketched, to try again" {
   tab = open_tab("/")
   add_die(tab, "back", "Halo")
   press(tab, ["Front: Long curl"])
-  change_unheard(tab, :merge(gone: long_curl, kept: cracked_crown))
+  change_elsewhere(tab, [:merge(gone: long_curl, kept: cracked_crown)], is_heard: false)
   press(tab, ["Keep coin"])
   expect tab.is_visible("Edit Halo") and tab.is_visible("Now tap its front die.")
 
   press(tab, ["Front: Ring nose", "Edit Ring nose", "Rename"])
   tab.type("Name", "Squint")
-  change_unheard(tab, :rename(cracked_crown, Telltale { name: "Squint" }))
+  change_elsewhere(tab, [:rename(cracked_crown, Telltale { name: "Squint" })], is_heard: false)
   press(tab, ["Save"])
   expect tab.value("Name") == "Squint"
 }

@@ -1,7 +1,6 @@
 // These try collections and sessions that nobody planned.
-import json
-import test_tabs { css, open_tab }
-import ./helpers { drawn_lines, press, text_of, totals, try_pair, verdict }
+import test_tabs { open_tab }
+import ./helpers { drawn_lines, store, text_of, totals, try_pair, verdict }
 import ./rules/changes { Change, apply }
 import ./rules/coins { Correction }
 import ./rules/collection { Collection }
@@ -36,7 +35,7 @@ test "after any changes, the lines are just the pairs that are owned" (steps: Li
   }
 
   tab = open_tab("/")
-  tab.store(:unsent, "collection", json.encode(owned))
+  store(tab, owned)
   pairs = Set.of(owned.coins.map(it => "{owned.name(it.front.die)} + {owned.name(it.back.die)}"))
   lines = drawn_lines(tab)
   expect Set.of(lines) == pairs and lines.size == pairs.size
@@ -61,11 +60,11 @@ test "a lifetime's collection is judged from one end to the other" with test_tab
   }
 
   tab = open_tab("/")
-  tab.store(:unsent, "collection", json.encode(owned))
+  store(tab, owned)
   expect totals(tab) == "300 coins · 301 dies · 1 chain"
   try_pair(tab, "Die 1", "Die 150")
   expect text_of(tab, ".verdict h2") == "New pairing"
   owned.remove_coin(150)
-  tab.store(:unsent, "collection", json.encode(owned))
+  store(tab, owned)
   expect verdict(tab) == "Bridge! | Joins Chain A and Chain B into one chain of 301 dies."
 }
