@@ -5,7 +5,7 @@ import ./helpers {
   add_die, begin_merge, coins_found, drawn_lines, listed, open_die, press, rename_die, restore,
   store_text, text_of, totals, try_pair, verdict,
 }
-import ./rules/dies { Telltale }
+import ./rules/builders { fresh, sample_id }
 import ./rules/sample { sample_collection }
 
 with test_tabs
@@ -76,9 +76,8 @@ test "a name is taken without its accents, even once its die is merged" {
 // As it was saved when the two apostrophes made two names.
 fn two_kings() -> Text {
   var owned = sample_collection()
-  (low_moon, rim_crack) = (owned.coins[3].back.die, owned.coins[5].back.die)
-  _ = owned.keep(:fresh(Telltale { name: "King’s nose" }), :known(low_moon))
-  _ = owned.keep(:fresh(Telltale { name: "Unnamed" }), :known(rim_crack))
+  _ = owned.keep(fresh("King’s nose"), :known(sample_id("Low moon")))
+  _ = owned.keep(fresh("Unnamed"), :known(sample_id("Rim crack")))
   json.encode(owned).replace("Unnamed", "King's nose")
 }
 

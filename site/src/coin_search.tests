@@ -2,6 +2,7 @@
 import random
 import test_tabs { css, open_tab }
 import ./helpers { begin_merge, coins_found, open_die, press, seed_count, store }
+import ./rules/builders { sample_id }
 import ./rules/coins { Coin }
 import ./rules/collection { Collection }
 import ./rules/dies { DieId, Name, Telltale }
@@ -107,7 +108,8 @@ test "a note is still found by its own number or plus, and a number however it's
 
 test "a number is found from any page of a long list, which comes back when the search is cleared" {
   var owned = sample_collection()
-  for _ in 0..18 { _ = owned.keep(:known(DieId(1)), :known(DieId(2))) }
+  (front, back) = (sample_id("Cracked crown"), sample_id("Broken arm"))
+  for _ in 0..18 { _ = owned.keep(:known(front), :known(back)) }
   tab = open_tab("/")
   store(tab, owned)
   press(tab, ["My coins", "Next page"])

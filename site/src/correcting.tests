@@ -5,16 +5,17 @@ import ./helpers {
   begin_merge, change_elsewhere, drawn_lines, has_sheet, listed, open_die, open_small_phone, press,
   refusal, rename_die, sample_lines, saved_text, tap_beside, text_of, totals, try_pair, verdict,
 }
+import ./rules/builders { sample_id }
 import ./rules/changes { Change }
 import ./rules/coins { Correction }
-import ./rules/dies { DieId, Telltale }
+import ./rules/dies { Telltale }
 import ./rules/sample { sample_collection }
 
 with test_tabs
 
-const ring_nose = DieId(8)
-const chipped_crown = DieId(9)
-const collar_cross = DieId(13)
+const ring_nose = sample_id("Ring nose")
+const chipped_crown = sample_id("Chipped crown")
+const collar_cross = sample_id("Collar cross")
 
 fn open_coin(number: Int) -> BrowserTab {
   tab = open_small_phone()

@@ -5,8 +5,9 @@ import ./helpers {
   draw_text, drawn_paths, open_phone, open_small_phone, pair_at_ends, screens, seed_count, store,
   text_of, try_pair,
 }
+import ./rules/builders { fresh }
 import ./rules/collection { Collection }
-import ./rules/dies { Name, Pick, Telltale }
+import ./rules/dies { Pick }
 
 with test_tabs
 
@@ -19,10 +20,6 @@ const crossed: List<Holding> = [
   ("Cracked crown", "Low moon", 3),
   ("Long curl", "Broken arm", 2),
 ]
-
-fn fresh(name: Str) -> Pick {
-  :fresh(Telltale { name: Name.of(name) else panic("it's too long") })
-}
 
 fn collection_of(holdings: [Holding]) -> Collection {
   var owned = Collection("Test"), fronts = Map<Text, Pick>(), backs = Map<Text, Pick>()

@@ -4,8 +4,9 @@ import ./helpers {
   encloses, expect_each_encloses, expect_on_screen, expect_thumb_sized, open_small_phone, press,
   screens, store,
 }
+import ./rules/builders { id_of }
 import ./rules/collection { Collection }
-import ./rules/dies { DieId, Flaw, Name, Spot, Telltale }
+import ./rules/dies { Flaw, Name, Spot, Telltale }
 import ./rules/sample { sample_collection }
 
 with test_tabs
@@ -14,10 +15,6 @@ const rows = ".lists-dies :is([role=option], .lookalike)"
 const widest_name: Name = "WWWWWWWWWWWWWWWWWWWWWWWWWWWW"
 
 type Listing = finder | twins | sketch
-
-fn id_of(owned: Collection, name: Str) -> DieId {
-  owned.dies.keys().first_where(id => owned.name(id) == name) else panic("no die has that name")
-}
 
 // Each row is at its tallest, since it owes its place to a merged die with a crack at the top.
 fn merge_two_cracks(edit owned: Collection) {

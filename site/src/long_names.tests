@@ -5,7 +5,8 @@ import ./helpers {
   expect_thumb_sized, open_phone, open_small_phone, press, rename_die, screens, seed_count, store,
   text_of, try_pair,
 }
-import ./rules/dies { Name, Pick, Telltale }
+import ./rules/builders { fresh }
+import ./rules/dies { Name, Telltale }
 import ./rules/names { read_name }
 import ./rules/sample { sample_collection }
 
@@ -119,9 +120,8 @@ test "the parts still line up at the foot of a long diagram that's stretched" {
   set_time_limit(300s)
   var owned = sample_collection()
   for number in 1..=300 {
-    name = Name.of("Moneyer Walter, barred {number}") else panic("that name is short")
-    fresh = Pick.fresh(Telltale { name })
-    _ = owned.keep(fresh, fresh)
+    new_die = fresh("Moneyer Walter, barred {number}")
+    _ = owned.keep(new_die, new_die)
   }
 
   tab = open_small_phone()

@@ -6,11 +6,14 @@ import ./helpers {
   add_die, begin_merge, change_elsewhere, open_die, press, refusal, rename_die, saved_text,
   seed_count, store, text_of, totals,
 }
+import ./rules/builders { sample_id }
 import ./rules/collection { Collection }
 import ./rules/dies { DieId, Flaw, Side, Spot, Telltale }
 import ./rules/sample { sample_collection }
 
 with test_tabs
+
+const cracked_crown = sample_id("Cracked crown")
 
 fn offer(tab: BrowserTab) -> Text? { tab.attribute("Name", "placeholder") }
 
@@ -86,7 +89,8 @@ test "a tab that slept through another's rename can't give a second die that nam
   open_die(tab, "Front", "Ring nose")
   press(tab, ["Rename"])
   tab.type("Name", "squint")
-  theirs = change_elsewhere(tab, [:rename(DieId(1), Telltale { name: "Squint" })], is_heard: false)
+  theirs =
+    change_elsewhere(tab, [:rename(cracked_crown, Telltale { name: "Squint" })], is_heard: false)
   press(tab, ["Save"])
   expect tab.is_visible("Front: Squint") and tab.is_visible("Front: Ring nose")
   expect tab.is_visible(refusal)
@@ -143,8 +147,8 @@ test "a blank name is never refused, and gets the lowest free number" (
     choice = choices[rival.number - 1]
     name = if rival.is_in_capitals { choice.upper_ascii() } else { choice }
     rename_in_backup(edit owned, DieId(rival.id), name)
-    if rival.is_merged and owned.can_merge(DieId(rival.id), DieId(1)) {
-      owned.merge(DieId(rival.id), DieId(1))
+    if rival.is_merged and owned.can_merge(DieId(rival.id), cracked_crown) {
+      owned.merge(DieId(rival.id), cracked_crown)
     }
   }
 

@@ -5,9 +5,10 @@ import ./helpers {
   change_elsewhere, expect_on_screen, expect_thumb_sized, has_sheet, open_small_phone, press,
   sample_totals, saved_text, screens, store, tap, text_of, totals,
 }
+import ./rules/builders { sample_id }
 import ./rules/changes { Change }
 import ./rules/coins { Correction }
-import ./rules/dies { DieId, Telltale }
+import ./rules/dies { Telltale }
 import ./rules/sample { sample_collection }
 
 with test_tabs
@@ -47,7 +48,8 @@ test "a double tap only asks, and the question goes if another tab changes the n
 
 test "a yes removes nothing if another tab has changed that coin in any way, heard or not" {
   set_time_limit(120s)
-  (cracked_crown, broken_arm, long_curl, hollow_heart) = (DieId(1), DieId(2), DieId(3), DieId(4))
+  (cracked_crown, long_curl) = (sample_id("Cracked crown"), sample_id("Long curl"))
+  (broken_arm, hollow_heart) = (sample_id("Broken arm"), sample_id("Hollow heart"))
   tab = open_tab("/")
   change_elsewhere(tab, [:merge(broken_arm, hollow_heart)])
   press(tab, ["My coins", "Edit coin 1", "Remove this coin"])

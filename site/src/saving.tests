@@ -5,8 +5,8 @@ import ./helpers {
   add_die, begin_merge, drawn_lines, open_die, press, restore, sample_lines, sample_totals,
   saved_collection, saved_text, seed_count, store_text, text_of, totals, try_pair,
 }
+import ./rules/builders { fresh }
 import ./rules/collection { Collection }
-import ./rules/dies { Telltale }
 import ./rules/sample { sample_collection }
 
 with test_tabs
@@ -42,9 +42,7 @@ test "a backup carries the collection to another device, merges and all" {
 test "the question before a restore says what the backup holds, and a no changes nothing" {
   var backup = Collection("Short cross")
   held = each("0 coins", "1 coin")
-  if held == "1 coin" {
-    _ = backup.keep(:fresh(Telltale { name: "Squint" }), :fresh(Telltale { name: "Halo" }))
-  }
+  if held == "1 coin" { _ = backup.keep(fresh("Squint"), fresh("Halo")) }
 
   tab = open_tab("/")
   restore(tab, json.encode(backup))
@@ -175,7 +173,7 @@ test "a note that couldn't be saved isn't called saved, and a reload asks first"
 
 test "a coin's sheet closes if another tab restores a backup with another coin of its number" {
   var other = Collection("Short cross")
-  _ = other.keep(:fresh(Telltale { name: "Squint" }), :fresh(Telltale { name: "Halo" }))
+  _ = other.keep(fresh("Squint"), fresh("Halo"))
   (first, second) = (open_tab("/"), open_tab("/"))
   press(first, ["My coins", "Edit coin 1"])
   expect first.is_visible("Remove this coin")

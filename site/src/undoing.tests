@@ -5,15 +5,16 @@ import ./helpers {
   add_die, begin_merge, change_elsewhere, open_die, press, refusal, saved_collection, saved_text,
   store_text, totals, try_pair,
 }
+import ./rules/builders { sample_id }
 import ./rules/coins { Correction }
-import ./rules/dies { DieId, Telltale }
+import ./rules/dies { Telltale }
 import ./rules/sample { sample_collection }
 
 with test_tabs
 
-const cracked_crown = DieId(1)
-const broken_arm = DieId(2)
-const long_curl = DieId(3)
+const cracked_crown = sample_id("Cracked crown")
+const broken_arm = sample_id("Broken arm")
+const long_curl = sample_id("Long curl")
 
 // In this order, each has something to act on.
 type Deed =

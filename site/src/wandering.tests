@@ -1,10 +1,11 @@
 // These try collections and sessions that nobody planned.
 import test_tabs { open_tab }
 import ./helpers { drawn_lines, store, text_of, totals, try_pair, verdict }
+import ./rules/builders { fresh }
 import ./rules/changes { Change, apply }
 import ./rules/coins { Correction }
 import ./rules/collection { Collection }
-import ./rules/dies { DieId, Name, Pick, Telltale }
+import ./rules/dies { DieId }
 import ./rules/sample { sample_collection }
 
 type Number = Int where 1 <= it <= 14
@@ -47,16 +48,12 @@ test "random tapping and typing never breaks the page" with test_tabs {
   tab.run_random_steps(400)
 }
 
-fn numbered(number: Int) -> Pick {
-  :fresh(Telltale { name: Name.of("Die {number}") else panic("that name is short") })
-}
-
 test "a lifetime's collection is judged from one end to the other" with test_tabs {
   set_time_limit(300s)
-  var owned = Collection("One long zigzag"), back = numbered(0)
+  var owned = Collection("One long zigzag"), back = fresh("Die 0")
   for number in 1..=150 {
-    front = owned.keep(numbered(number), back).front.die
-    back = :known(owned.keep(:known(front), numbered(number)).back.die)
+    front = owned.keep(fresh("Die {number}"), back).front.die
+    back = :known(owned.keep(:known(front), fresh("Die {number}")).back.die)
   }
 
   tab = open_tab("/")

@@ -1,6 +1,7 @@
 // What the page works out from a collection is compared with a plain model, after any changes.
 import json
 import random
+import ./builders { fresh }
 import ./dies { Flaw, Name, Side, Spot }
 import ./findings { examine, headline_for }
 import ./ladders { arrange }
@@ -56,7 +57,7 @@ fn choose<T: Copy>(items: [T], choice: Choice?) -> T? {
 
 fn Model.pick(self, side: Side, choice: Choice?) -> Pick {
   if choose(@standing(side), choice) is some(id) { return :known(id) }
-  :fresh(Telltale { name: Name.of("({@dies.size})") else panic("that name is short") })
+  fresh("({@dies.size})")
 }
 
 fn take_step(edit owned: Collection, edit model: Model, step: Step) {

@@ -1,10 +1,10 @@
-import ./dies { Name }
+import ./builders { fresh }
 
+// The numbers that these dies get in `two_coins`, and have in `first_release_text`.
 const crown = DieId(1)
 const cross = DieId(2)
 const curl = DieId(3)
-
-fn fresh(name: Name) -> Pick { :fresh(Telltale { name }) }
+const unknown_die = DieId(9)
 
 fn pairs(collection: Collection) -> List<(DieId, DieId)> {
   collection.coins.map(coin => (coin.front.die, coin.back.die))
@@ -105,7 +105,7 @@ test "a coin is only corrected to a die on that side of the diagram, or else not
   correction = each(
     Correction { note: "Bent", front: cross },
     Correction { note: "Bent", front: curl },
-    Correction { note: "Bent", front: DieId(9) },
+    Correction { note: "Bent", front: unknown_die },
     Correction { note: "Bent", front: crown, back: crown },
   )
   expect collection.correct(1, correction) fails Refusal.no_such_die
@@ -204,8 +204,7 @@ test "any backup that opens has numbers for more coins and dies" {
 
   var collection = found else return
   for at in 0..=spare {
-    pick = Pick.fresh(Telltale { name: dies.Name.of("Die {at}") else panic("that name is short") })
-    expect collection.keep(pick, :known(cross)) succeeds
+    expect collection.keep(fresh("Die {at}"), :known(cross)) succeeds
   }
 }
 

@@ -1,4 +1,4 @@
-import ./helpers { Label, collect }
+import ./builders { Label, collect }
 import ./sample { sample_collection }
 
 fn top_of(ladder: Ladder, id: DieId) -> Int {

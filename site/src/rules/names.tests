@@ -1,6 +1,10 @@
+import ./builders { fresh, sample_id }
 import ./dies { Telltale }
 import ./sample { sample_collection }
 import ./searches { Query, search }
+
+const cracked_crown = sample_id("Cracked crown")
+const long_curl = sample_id("Long curl")
 
 fn fronts_named(owned: Collection, words: Str) -> List<DieId> {
   search(owned, :front, Query { words }).map(found => found.id)
@@ -10,7 +14,7 @@ test "a name is tidied, and only has to differ from those on its own side" {
   owned = sample_collection()
   expect read_name("  Cracked   crown ", owned, :back) == "Cracked crown"
   expect read_name("CRACKED crown", owned, :front) fails BadName { .. }
-  expect read_name("CRACKED crown", owned, :front, renamed: DieId(1)) == "CRACKED crown"
+  expect read_name("CRACKED crown", owned, :front, renamed: cracked_crown) == "CRACKED crown"
   expect read_name("é".repeat(28), owned, :front).char_count() == 28
   expect read_name("é".repeat(29), owned, :front) fails BadName { .. }
 }
@@ -28,8 +32,8 @@ test "a merged die's name finds the die that it went into, and stays taken" {
 test "the thousandth die with the longest telltale still gets a name that fits" {
   var owned = sample_collection()
   for number in 1..=999 {
-    name = Name.of("Crescent at bottom right{if number == 1 { "" } else { " {number}" }}")
-    _ = owned.keep(:known(DieId(1)), :fresh(Telltale { name: name else panic("it just fits") }))
+    name = "Crescent at bottom right{if number == 1 { "" } else { " {number}" }}"
+    _ = owned.keep(:known(cracked_crown), fresh(name))
   }
 
   offered = suggest_name(:crescent, :bottom_right, owned, :back)
@@ -60,8 +64,8 @@ test "a name that reads the same is taken, and finds its die" (hidden: Hidden) {
     reason: "You already have a front die called Long curl.",
   }
 
-  expect not owned.accepts(:fresh(Telltale { name: read_name(typed, owned, :back) }), :front)
-  expect fronts_named(owned, typed) == [DieId(3)]
+  expect not owned.accepts(fresh(read_name(typed, owned, :back)), :front)
+  expect fronts_named(owned, typed) == [long_curl]
 }
 
 // Some scripts and emoji need their joiners, so a name keeps them.
@@ -97,8 +101,7 @@ type Rewritten = List<(Sign, u8, u8)> where 1 <= it.size <= 8
 
 fn with_front(name: Str) -> (Collection, DieId) {
   var owned = sample_collection()
-  telltale = Telltale { name: read_name(name, owned, :front) }
-  coin = owned.keep(:fresh(telltale), :known(owned.coins[0].back.die))
+  coin = owned.keep(fresh(read_name(name, owned, :front)), :known(owned.coins[0].back.die))
   (owned, coin.front.die)
 }
 
@@ -111,14 +114,14 @@ test "however a name is written again, it finds its die, and no other die can ha
   (made, id) = with_front(kept)
   var owned = made
   expect owned.name(id) == kept
-  if is_merged { owned.merge(id, DieId(1)) }
+  if is_merged { owned.merge(id, cracked_crown) }
 
-  expect fronts_named(owned, typed).has(if is_merged { DieId(1) } else { id })
+  expect fronts_named(owned, typed).has(if is_merged { cracked_crown } else { id })
   expect read_name(typed, owned, :front) fails BadName { .. }
-  expect read_name(typed, owned, :front, renamed: DieId(3)) fails BadName { .. }
-  telltale = Telltale { name: read_name(typed, owned, :back) }
-  expect not owned.accepts(:fresh(telltale), :front)
-  expect owned.rename(DieId(3), telltale) fails :name_taken
+  expect read_name(typed, owned, :front, renamed: long_curl) fails BadName { .. }
+  name = read_name(typed, owned, :back)
+  expect not owned.accepts(fresh(name), :front)
+  expect owned.rename(long_curl, Telltale { name }) fails :name_taken
 }
 
 test "another letter makes another name" (first: Sign, form: u8) {

@@ -1,8 +1,5 @@
+import ./builders { id_of }
 import ./sample { sample_collection }
-
-fn id_of(owned: Collection, name: Str) -> DieId {
-  owned.dies.keys().first_where(id => owned.name(id) == name) else panic("no die has that name")
-}
 
 fn merge(edit owned: Collection, gone: Str, kept: Str) {
   owned.merge(id_of(owned, gone), id_of(owned, kept))

@@ -1,5 +1,5 @@
+import ./builders { Label, collect }
 import ./collection { Collection }
-import ./helpers { Label, collect }
 import ./ladders { arrange }
 import ./layout { lay_out }
 import ./sample { sample_collection }

@@ -1,5 +1,5 @@
+import ./builders { fresh }
 import ./coins { Face }
-import ./dies { Telltale }
 
 type Front = Int where 1 <= it <= 5
 type Back = Int where 11 <= it <= 15
@@ -16,13 +16,12 @@ fn known(id: Int) -> Pick { :known(DieId(id)) }
 
 test "each verdict, on a zigzag chain and a lone pair" {
   owned = struck([(1, 11), (2, 11), (2, 12), (3, 13)])
-  fresh = Pick.fresh(Telltale { name: "New" })
   expect judge(owned, known(2), known(11)) == :duplicate
   expect judge(owned, known(1), known(12)) == :new_pairing(:inside_chain)
   expect judge(owned, known(1), known(13)) == :bridge
-  expect judge(owned, fresh, known(13)) == :new_pairing(:extends_chain)
+  expect judge(owned, fresh("New"), known(13)) == :new_pairing(:extends_chain)
   expect judge(owned, known(1), known(15)) == :new_pairing(:extends_chain)
-  expect judge([], fresh, fresh) == :new_pairing(:starts_chain)
+  expect judge([], fresh("New"), fresh("New")) == :new_pairing(:starts_chain)
 }
 
 // Counts the chains by flooding each in turn.
