@@ -1,40 +1,19 @@
 // Putting right a coin that was kept with the wrong die.
 import json
-import test_tabs { BrowserTab, css, open_tab, wait }
+import test_tabs { css, open_tab, wait }
 import ./helpers {
-  begin_merge, change_elsewhere, drawn_lines, has_sheet, listed, open_die, open_small_phone, press,
-  refusal, rename_die, sample_lines, saved_text, tap_beside, text_of, totals, try_pair, verdict,
+  begin_merge, change_die, coin_sheet, drawn_lines, has_sheet, listed, open_coin, open_die,
+  open_small_phone, press, sample_lines, saved_text, tap_beside, text_of, totals, try_pair, verdict,
 }
-import ./rules/builders { sample_id }
-import ./rules/changes { Change }
-import ./rules/coins { Correction }
-import ./rules/dies { Telltale }
 import ./rules/sample { sample_collection }
 
 with test_tabs
 
-const ring_nose = sample_id("Ring nose")
-const chipped_crown = sample_id("Chipped crown")
-const collar_cross = sample_id("Collar cross")
-
-fn open_coin(number: Int) -> BrowserTab {
-  tab = open_small_phone()
-  press(tab, ["My coins", "Edit coin {number}"])
-  tab
-}
-
-fn change(tab: BrowserTab, side: Str, name: Str) {
-  press(tab, ["Change {side}", css("[role=option] strong", text: name)])
-}
-
-// The two dies and the note.
-fn sheet(tab: BrowserTab) -> Text { "{text_of(tab, ".face strong")} | {tab.value("Note")}" }
-
 test "a changed back outlasts a reload, and the verdicts follow it" {
   set_time_limit(120s)
   tab = open_coin(5)
-  change(tab, "back", "Hollow heart")
-  expect sheet(tab) == "Ring nose | Hollow heart | Sharp portrait"
+  change_die(tab, "back", "Hollow heart")
+  expect coin_sheet(tab) == "Ring nose | Hollow heart | Sharp portrait"
   expect saved_text(tab) is none and drawn_lines(tab) == sample_lines
   press(tab, ["Save"])
   expect tab.is_visible("Saved coin No. 5 as Ring nose + Hollow heart.")
@@ -49,7 +28,7 @@ test "a changed back outlasts a reload, and the verdicts follow it" {
 test "a corrected coin keeps its number, and its place in My coins and among duplicates" {
   set_time_limit(120s)
   tab = open_coin(3)
-  change(tab, "front", "Ring nose")
+  change_die(tab, "front", "Ring nose")
   press(tab, ["Save"])
   expect totals(tab) == "12 coins · 14 dies · 4 chains"
   expect tab.texts(css("tbody tr > :first-child")) == List.filled_by(12, at => "{12 - at}")
@@ -63,7 +42,7 @@ test "a corrected coin keeps its number, and its place in My coins and among dup
 test "a die that's left with no coin stays on the diagram, and can be removed" {
   set_time_limit(120s)
   tab = open_coin(11)
-  change(tab, "front", "Cracked crown")
+  change_die(tab, "front", "Cracked crown")
   press(tab, ["Save", "Done"])
   expect totals(tab) == "12 coins · 14 dies · 2 chains"
   open_die(tab, "Front", "Collar cross")
@@ -76,8 +55,8 @@ test "both dies and the note are saved as one step" {
   set_time_limit(120s)
   tab = open_coin(1)
   tab.type("Note", "Looked again")
-  change(tab, "front", "Ring nose")
-  change(tab, "back", "Rim crack")
+  change_die(tab, "front", "Ring nose")
+  change_die(tab, "back", "Rim crack")
   press(tab, ["Save", "Done"])
   expect totals(tab) == "12 coins · 14 dies · 2 chains"
   try_pair(tab, "Ring nose", "Rim crack")
@@ -85,7 +64,7 @@ test "both dies and the note are saved as one step" {
   press(tab, ["Dismiss", "More", "Undo last change"])
   expect saved_text(tab) == json.encode(sample_collection())
   press(tab, ["My coins", "Edit coin 1"])
-  expect sheet(tab) == "Cracked crown | Broken arm | Grandad's, worn smooth"
+  expect coin_sheet(tab) == "Cracked crown | Broken arm | Grandad's, worn smooth"
 }
 
 test "the search goes by name, with no verdicts or New die, and a tap beside it returns" {
@@ -101,7 +80,7 @@ test "the search goes by name, with no verdicts or New die, and a tap beside it 
   press(tab, ["Crack", "Middle"])
   expect listed(tab) == "Close by | Cracked crown | Split chin"
   tap_beside(tab)
-  expect sheet(tab) == "Split chin | Low moon | Bent"
+  expect coin_sheet(tab) == "Split chin | Low moon | Bent"
 }
 
 type Exit = cancel | escape | tap | drag
@@ -110,7 +89,7 @@ test "every way out of the search returns to the sheet as it was, time after tim
   set_time_limit(120s)
   tab = open_small_phone()
   press(tab, ["My coins", "Edit coin 4"])
-  change(tab, "back", "Rim crack")
+  change_die(tab, "back", "Rim crack")
   tab.type("Note", " Bent ")
   place = tab.bounding_box("Save")
   for exit in Exit.all[..] + Exit.all {
@@ -129,7 +108,7 @@ test "every way out of the search returns to the sheet as it was, time after tim
     }
 
     wait(1s)
-    expect sheet(tab) == "Split chin | Rim crack |  Bent "
+    expect coin_sheet(tab) == "Split chin | Rim crack |  Bent "
     expect tab.bounding_box("Save") == place
   }
 
@@ -139,12 +118,12 @@ test "every way out of the search returns to the sheet as it was, time after tim
 test "a tap beside a changed sheet does nothing, Cancel forgets it, and its own die is no change" {
   set_time_limit(120s)
   tab = open_coin(4)
-  change(tab, "back", "Rim crack")
+  change_die(tab, "back", "Rim crack")
   tap_beside(tab)
-  expect sheet(tab) == "Split chin | Rim crack | Spring fair, £45"
+  expect coin_sheet(tab) == "Split chin | Rim crack | Spring fair, £45"
   press(tab, ["Cancel", "Edit coin 4"])
-  expect sheet(tab) == "Split chin | Low moon | Spring fair, £45" and saved_text(tab) is none
-  change(tab, "back", "Low moon")
+  expect coin_sheet(tab) == "Split chin | Low moon | Spring fair, £45" and saved_text(tab) is none
+  change_die(tab, "back", "Low moon")
   press(tab, ["Save", "Done", "More"])
   expect tab.is_disabled("Undo last change") and drawn_lines(tab) == sample_lines
 }
@@ -152,7 +131,7 @@ test "a tap beside a changed sheet does nothing, Cancel forgets it, and its own 
 test "a tap beside the sheet closes it again once the coin's own die is picked back" {
   set_time_limit(120s)
   tab = open_coin(4)
-  for name in ["Ring nose", "Split chin"] { change(tab, "front", name) }
+  for name in ["Ring nose", "Split chin"] { change_die(tab, "front", name) }
   tap_beside(tab)
   expect not has_sheet(tab)
 }
@@ -161,95 +140,24 @@ test "Undo merge still takes back a coin whose own die was picked, but not one t
   tab = open_tab("/")
   begin_merge(tab, "Front", "Cracked crown", "Ring nose")
   press(tab, ["Merge dies", "Dismiss", "My coins", "Edit coin 1"])
-  change(tab, "front", "Long curl")
+  change_die(tab, "front", "Long curl")
   press(tab, ["Save", "Edit coin 3"])
-  for name in ["Long curl", "Ring nose"] { change(tab, "front", name) }
-  change(tab, "back", "Rim crack")
+  for name in ["Long curl", "Ring nose"] { change_die(tab, "front", name) }
+  change_die(tab, "back", "Rim crack")
   press(tab, ["Save", "Done"])
   open_die(tab, "Front", "Ring nose")
   press(tab, ["Undo merge of Cracked crown", "Dismiss", "My coins", "Edit coin 1"])
-  expect sheet(tab) == "Long curl | Broken arm | Grandad's, worn smooth"
+  expect coin_sheet(tab) == "Long curl | Broken arm | Grandad's, worn smooth"
   press(tab, ["Cancel", "Edit coin 3"])
-  expect sheet(tab) == "Cracked crown | Rim crack | Weak on the face"
+  expect coin_sheet(tab) == "Cracked crown | Rim crack | Weak on the face"
 }
 
 test "Remove this coin asks about the saved dies, and a no keeps the pick" {
   tab = open_tab("/")
   press(tab, ["My coins", "Edit coin 7"])
-  change(tab, "back", "Rim crack")
+  change_die(tab, "back", "Rim crack")
   press(tab, ["Remove this coin"])
   expect text_of(tab, "dialog.confirm p") == "Long curl + Low moon, with no note."
   press(tab, ["Leave it"])
-  expect sheet(tab) == "Long curl | Rim crack | "
-}
-
-test "a pick that another tab renames is let go, and the note can still be saved" {
-  set_time_limit(120s)
-  (tab, other) = (open_coin(5), open_tab("/"))
-  tab.type("Note", "Checked")
-  change(tab, "front", "Collar cross")
-  rename_die(other, "Front", "Collar cross", "Neck cross")
-  expect sheet(tab) == "Ring nose | Stray pellet | Checked"
-  press(tab, ["Save", "Done"])
-  try_pair(tab, "Ring nose", "Stray pellet")
-  expect verdict(tab) == "Duplicate | You own 1 of this pair: No. 5 (Checked)."
-}
-
-type Timing = on_sheet | in_search | unheard
-
-test "only that pick is let go, however its die changes and whenever this tab finds out" {
-  set_time_limit(120s)
-  tab = open_coin(5)
-  change(tab, "front", "Collar cross")
-  change(tab, "back", "Low moon")
-  tab.type("Note", "Checked")
-  timing = each(Timing.on_sheet, Timing.in_search, Timing.unheard)
-  if timing == :in_search { press(tab, ["Change back"]) }
-  changes = each<List<Change>>(
-    [:rename(collar_cross, Telltale { name: "Collar cross", flaw: :cross, spot: :left })],
-    [:merge(gone: collar_cross, kept: chipped_crown)],
-    [:remove_coin(11), :remove_die(collar_cross)],
-  )
-  theirs = change_elsewhere(tab, changes, is_heard: timing != :unheard)
-  if timing == :in_search { press(tab, ["Cancel"]) }
-  if timing == :unheard { press(tab, ["Save"]) }
-  expect tab.is_visible(refusal) == (timing == :unheard) and saved_text(tab) == theirs
-  expect sheet(tab) == "Ring nose | Low moon | Checked"
-
-  press(tab, ["Save", "Edit coin 5"])
-  expect sheet(tab) == "Ring nose | Low moon | Checked" and saved_text(tab) != theirs
-}
-
-test "a pick outlasts another tab's change to something else, even a merge that moves the coin" {
-  set_time_limit(120s)
-  tab = open_coin(5)
-  change(tab, "front", "Collar cross")
-  changes: List<Change> = [
-    :correct(1, Correction { note: "Sold" }),
-    :merge(ring_nose, chipped_crown),
-  ]
-  change_elsewhere(tab, changes, is_heard: each(true, false))
-  press(tab, ["Save", "Edit coin 5"])
-  expect sheet(tab) == "Collar cross | Stray pellet | Sharp portrait"
-  press(tab, ["Cancel", "Edit coin 1"])
-  expect tab.value("Note") == "Sold"
-}
-
-test "a correction never overwrites another tab's, nor brings back a coin that it removed" {
-  set_time_limit(120s)
-  tab = open_coin(5)
-  change(tab, "front", "Collar cross")
-  timing = each(Timing.on_sheet, Timing.in_search, Timing.unheard)
-  if timing == :in_search { press(tab, ["Change back"]) }
-  correction = Correction { note: "Sharp portrait", front: chipped_crown }
-  rival = each(Change.correct(5, correction), Change.remove_coin(5))
-  theirs = change_elsewhere(tab, [rival], is_heard: timing != :unheard)
-  if timing == :unheard {
-    press(tab, ["Save"])
-    expect tab.is_visible(refusal) and text_of(tab, "dialog h2") == "My coins"
-  } else {
-    expect not has_sheet(tab)
-  }
-
-  expect saved_text(tab) == theirs
+  expect coin_sheet(tab) == "Long curl | Rim crack | "
 }

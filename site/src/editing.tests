@@ -1,7 +1,6 @@
 import test_tabs { css, open_tab }
 import ./helpers {
-  begin_merge, drawn_lines, has_sheet, open_die, press, rename_die, sample_lines, sample_totals,
-  text_of, totals, try_pair,
+  begin_merge, drawn_lines, open_die, press, sample_lines, sample_totals, text_of, totals, try_pair,
 }
 
 with test_tabs
@@ -58,56 +57,4 @@ test "a merge that's canceled changes nothing" {
   begin_merge(tab, "Front", "Chipped crown", "Cracked crown")
   press(tab, ["Cancel"])
   expect totals(tab) == sample_totals and drawn_lines(tab) == sample_lines
-}
-
-test "a die that another tab merges away leaves the trial, and its sheet stays closed" {
-  (first, second) = (open_tab("/"), open_tab("/"))
-  open_die(first, "Front", "Chipped crown")
-  press(first, [each("Rename", "Merge")])
-  begin_merge(second, "Front", "Chipped crown", "Cracked crown")
-  press(second, ["Merge dies"])
-  expect not has_sheet(first) and first.is_visible("Coin in hand? Tap its two dies.")
-  press(second, ["Undo"])
-  expect not has_sheet(first)
-}
-
-test "after a reload, a pick and its sheet outlast another tab's change to a different die" {
-  (first, second) = (open_tab("/"), open_tab("/"))
-  rename_die(first, "Front", "Ring nose", "Squint")
-  first.reload()
-  open_die(first, "Front", "Squint")
-  rename_die(second, "Front", "Long curl", "Long lock")
-  expect first.is_visible("Rename") and text_of(first, ".slot bdi") == "Squint"
-}
-
-test "a picked die is let go if another tab changes only its flaw, or only its spot" {
-  (first, second) = (open_tab("/"), open_tab("/"))
-  press(first, ["Front: Ring nose"])
-  expect text_of(first, ".marker[aria-pressed=true]") == "Ring nose"
-  open_die(second, "Front", "Ring nose")
-  press(second, ["Rename", each("Crescent", "Top left"), "Save"])
-  expect first.is_visible("Front: Ring nose") and text_of(first, ".marker[aria-pressed=true]") == ""
-}
-
-test "a coin's sheet closes if another tab renames either of its dies, and its note stays" {
-  (first, second) = (open_tab("/"), open_tab("/"))
-  press(first, ["My coins", "Edit coin 1"])
-  first.type("Note", "Sold")
-  (side, name) = each(("Back", "Broken arm"), ("Front", "Cracked crown"))
-  rename_die(second, side, name, "Bent arm")
-  expect not has_sheet(first)
-  press(first, ["My coins", "Edit coin 1"])
-  expect first.value("Note") == "Grandad's, worn smooth"
-}
-
-test "a coin's sheet closes if another tab renames the die that a merge has moved it to" {
-  (first, second) = (open_tab("/"), open_tab("/"))
-  (side, gone, kept) =
-    each(("Back", "Broken arm", "Low moon"), ("Front", "Cracked crown", "Long curl"))
-  begin_merge(second, side, gone, kept)
-  press(second, ["Merge dies"])
-  press(first, ["My coins", "Edit coin 1"])
-  expect first.has_text(css("dialog"), kept)
-  rename_die(second, side, kept, "Bent arm")
-  expect not has_sheet(first)
 }

@@ -25,6 +25,8 @@ pub const sample_lines: List<Text> = [
 
 pub const refusal = "That can't be done, since the collection has changed."
 
+pub const question = "dialog.confirm :is(h2, p)"
+
 pub fn text_of(tab: BrowserTab, selector: Str) -> Text { tab.texts(css(selector)).join(" | ") }
 
 pub fn totals(tab: BrowserTab) -> Text { text_of(tab, ".totals") }
@@ -113,6 +115,15 @@ pub fn rename_die(tab: BrowserTab, side: Str, name: Str, typed: Str) {
   press(tab, ["Save"])
 }
 
+pub fn change_die(tab: BrowserTab, side: Str, name: Str) {
+  press(tab, ["Change {side}", css("[role=option] strong", text: name)])
+}
+
+// The two dies and the note of the coin whose sheet is open.
+pub fn coin_sheet(tab: BrowserTab) -> Text {
+  "{text_of(tab, ".face strong")} | {tab.value("Note")}"
+}
+
 // Stops at the question, or at the refusal.
 pub fn restore(tab: BrowserTab, backup: Str) {
   tab.add_file("backup.json", "application/json", backup.bytes)
@@ -147,6 +158,12 @@ pub fn open_phone(width: Int = 390, height: Int = 700, browser: Str = "tab") -> 
 }
 
 pub fn open_small_phone() -> BrowserTab { open_phone(width: 360, height: 640) }
+
+pub fn open_coin(number: Int) -> BrowserTab {
+  tab = open_small_phone()
+  press(tab, ["My coins", "Edit coin {number}"])
+  tab
+}
 
 pub fn expect_thumb_sized(tab: BrowserTab, selector: Str) {
   boxes = tab.bounding_boxes(css(selector))

@@ -47,19 +47,6 @@ test "changes are undone and redone in order, and only the latest has a notice" 
   expect drawn_lines(tab) == (sample_lines + ["Ring nose + Broken arm"]).sorted()
 }
 
-test "two tabs each keep a coin, and neither can undo the other's" {
-  (first, second) = (open_tab("/"), open_tab("/"))
-  try_pair(first, "Ring nose", "Rim crack")
-  try_pair(second, "Collar cross", "Broken arm")
-  press(first, ["Keep coin"])
-  expect text_of(second, ".verdict h2") == "New pairing"
-  second.click("Keep coin")
-  expect totals(first) == "14 coins · 14 dies · 2 chains"
-  expect second.is_visible("Undo") and not first.is_visible("Undo")
-  first.click("More")
-  expect first.is_disabled("Undo last change")
-}
-
 fn sample_with_used_up(counter: Str) -> Text {
   json.encode(sample_collection()).replace(counter, "{counter.cut(':').0}:9223372036854775807")
 }

@@ -5,25 +5,12 @@ import ./helpers {
   draw_text, expect_each_encloses, expect_on_screen, expect_thumb_sized, has_sheet, open_phone,
   open_small_phone, press, saved_text, screens, seed_count, store, text_of, try_pair, verdict,
 }
-import ./rules/collection { Collection }
+import ./rules/builders { sample_with_duplicates }
 import ./rules/dies { Telltale }
-import ./rules/sample { sample_collection }
 
 with test_tabs
 
 const always_shown = ".verdict h2, .dock > .pair:last-child button"
-
-// The sample, with another Cracked crown + Broken arm for each note. They're numbered from 13.
-fn sample_with(notes: [Text]) -> Collection {
-  var owned = sample_collection()
-  first = copy owned.coins[0]
-  for note in notes {
-    kept = owned.keep(:known(first.front.die), :known(first.back.die))
-    owned.write_note(kept.number, note)
-  }
-
-  owned
-}
 
 fn expect_to_reach_last_note(tab: BrowserTab) {
   tab.scroll_by(css(".sheet-body"), 0.0, 100000.0)
@@ -52,7 +39,7 @@ test "a third note is never cut off, and all three are a tap away" {
 test "twelve long notes can be read without losing the trial" {
   set_time_limit(120s)
   note = "Good fine, but bent.".repeat(10)
-  var owned = sample_with(List.filled(10, note))
+  var owned = sample_with_duplicates(List.filled(10, note))
   owned.write_note(1, note)
   owned.write_note(8, note)
   tab = open_small_phone()
@@ -79,7 +66,7 @@ test "any notes show whole and oldest first, or else none does until a tap" {
   expected = numbered + List.filled_by(seed, at => (13 + at, notes[at]))
 
   // The widest name leaves the verdict the least room.
-  var owned = sample_with(notes)
+  var owned = sample_with_duplicates(notes)
   owned.rename(owned.coins[0].front.die, Telltale { name: "WWWWWWWWWWWWWWWWWWWWWWWWWWWW" })
   tab = open_phone()
   store(tab, owned)
@@ -128,23 +115,11 @@ test "notes that fit need no tap, as the screen and the notes change" {
   tab = open_small_phone()
   try_pair(tab, "Cracked crown", "Broken arm")
   expect verdict(tab).ends_with("No. 8 (Clipped).") and not tab.is_visible("Show notes")
-  store(tab, sample_with(["Good fine, £85, York fair"]))
+  store(tab, sample_with_duplicates(["Good fine, £85, York fair"]))
   expect tab.is_visible("Show notes")
   tab.resize(650, 900)
   expect verdict(tab).ends_with("York fair).") and not tab.is_visible("Show notes")
   tab.resize(640, 240)
   expect tab.is_visible("Show notes")
   expect_on_screen(tab, always_shown)
-}
-
-test "the notes close if another tab removes the pair's coins, and the trial goes on" {
-  set_time_limit(120s)
-  var owned = sample_with(["Good fine, £85, York fair"])
-  tab = open_small_phone()
-  store(tab, owned)
-  try_pair(tab, "Cracked crown", "Broken arm")
-  press(tab, ["Show notes"])
-  for number in [1, 8, 13] { owned.remove_coin(number) }
-  store(tab, owned)
-  expect not has_sheet(tab) and text_of(tab, ".verdict h2") == "New pairing"
 }

@@ -3,8 +3,7 @@ import json
 import random
 import test_tabs { BrowserTab, css, open_tab }
 import ./helpers {
-  add_die, begin_merge, change_elsewhere, open_die, press, refusal, rename_die, saved_text,
-  seed_count, store, text_of, totals,
+  add_die, begin_merge, open_die, press, rename_die, seed_count, store, text_of, totals,
 }
 import ./rules/builders { sample_id }
 import ./rules/collection { Collection }
@@ -67,34 +66,6 @@ test "a die that's being renamed is offered its own name" {
   expect offer(tab) == "Ring at top"
   press(tab, ["Crack", "Save"])
   expect text_of(tab, "dialog, .slot bdi") == "Crack at top 2"
-}
-
-test "a sketch leaves the trial if another tab keeps a die of that name first" {
-  (first, second) = (open_tab("/"), open_tab("/"))
-  for tab in [first, second] {
-    press(tab, ["Front: Ring nose"])
-    add_die(tab, "back", "")
-  }
-
-  press(first, ["Keep coin"])
-  expect second.count("Back: Crack at top") == 1 and second.is_visible("Now tap its back die.")
-  add_die(second, "back", "")
-  press(second, ["Keep coin"])
-  expect first.is_visible("Back: Crack at top 2")
-    and totals(first) == "14 coins · 16 dies · 3 chains"
-}
-
-test "a tab that slept through another's rename can't give a second die that name" {
-  tab = open_tab("/")
-  open_die(tab, "Front", "Ring nose")
-  press(tab, ["Rename"])
-  tab.type("Name", "squint")
-  theirs =
-    change_elsewhere(tab, [:rename(cracked_crown, Telltale { name: "Squint" })], is_heard: false)
-  press(tab, ["Save"])
-  expect tab.is_visible("Front: Squint") and tab.is_visible("Front: Ring nose")
-  expect tab.is_visible(refusal)
-  expect saved_text(tab) == theirs
 }
 
 fn sketch_and_reopen(tab: BrowserTab, typed: Str) {

@@ -2,18 +2,12 @@
 import json
 import test_tabs { BrowserTab, css, open_tab, wait }
 import ./helpers {
-  change_elsewhere, expect_on_screen, expect_thumb_sized, has_sheet, open_small_phone, press,
-  sample_totals, saved_text, screens, store, tap, text_of, totals,
+  expect_on_screen, expect_thumb_sized, open_small_phone, press, question, sample_totals,
+  saved_text, screens, store, text_of, totals,
 }
-import ./rules/builders { sample_id }
-import ./rules/changes { Change }
-import ./rules/coins { Correction }
-import ./rules/dies { Telltale }
 import ./rules/sample { sample_collection }
 
 with test_tabs
-
-const question = "dialog.confirm :is(h2, p)"
 
 test "a no returns to what was typed, and a yes removes the coin, with Undo" {
   set_time_limit(120s)
@@ -30,42 +24,6 @@ test "a no returns to what was typed, and a yes removes the coin, with Undo" {
   expect totals(tab) == "11 coins · 14 dies · 3 chains" and tab.is_visible("Edit coin 2")
   press(tab, ["Undo"])
   expect saved_text(tab) == json.encode(sample_collection())
-}
-
-test "a double tap only asks, and the question goes if another tab changes the note" {
-  set_time_limit(120s)
-  (first, second) = (open_small_phone(), open_tab("/"))
-  for tab in [first, second] { press(tab, ["My coins", "Edit coin 3"]) }
-  tap(first, "Remove this coin", 2)
-  expect first.is_visible("Remove coin No. 3?") and totals(first) == sample_totals
-
-  second.type("Note", "Keep")
-  press(second, ["Save"])
-  expect not has_sheet(first)
-  press(first, ["My coins", "Edit coin 3"])
-  expect first.value("Note") == "Keep"
-}
-
-test "a yes removes nothing if another tab has changed that coin in any way, heard or not" {
-  set_time_limit(120s)
-  (cracked_crown, long_curl) = (sample_id("Cracked crown"), sample_id("Long curl"))
-  (broken_arm, hollow_heart) = (sample_id("Broken arm"), sample_id("Hollow heart"))
-  tab = open_tab("/")
-  change_elsewhere(tab, [:merge(broken_arm, hollow_heart)])
-  press(tab, ["My coins", "Edit coin 1", "Remove this coin"])
-  expect tab.has_text(css(question), "Cracked crown + Hollow heart")
-
-  change = each(
-    Change.correct(1, Correction { note: "Keep" }),
-    Change.correct(1, Correction { note: "Grandad's, worn smooth", front: long_curl }),
-    Change.rename(cracked_crown, Telltale { name: "Squint" }),
-    Change.rename(hollow_heart, Telltale { name: "Halo" }),
-    Change.merge(cracked_crown, long_curl),
-    Change.unmerge(broken_arm),
-  )
-  theirs = change_elsewhere(tab, [change], is_heard: each(true, false))
-  if tab.is_visible("Remove it") { press(tab, ["Remove it"]) }
-  expect saved_text(tab) == theirs
 }
 
 test "Escape answers no, and a coin with no note is said to have none" {

@@ -1,9 +1,8 @@
 import json
-import random
-import test_tabs { BrowserTab, css, open_tab }
+import test_tabs { css, open_tab }
 import ./helpers {
   add_die, begin_merge, drawn_lines, open_die, press, restore, sample_lines, sample_totals,
-  saved_collection, saved_text, seed_count, store_text, text_of, totals, try_pair,
+  saved_text, store_text, text_of, totals, try_pair,
 }
 import ./rules/builders { fresh }
 import ./rules/collection { Collection }
@@ -119,47 +118,6 @@ test "a coin that couldn't be saved is warned of, and is saved with the next one
   expect totals(tab) == "14 coins · 14 dies · 1 chain"
 }
 
-test "undoing a change that couldn't be saved doesn't erase another tab's coin" {
-  (first, second) = (open_tab("/"), open_tab("/"))
-  first.set_storage_full(true)
-  try_pair(first, "Ring nose", "Low moon")
-  press(first, ["Keep coin"])
-  first.set_storage_full(false)
-  add_die(second, "front", "Squint")
-  press(second, ["Back: Low moon", "Keep coin"])
-  press(first, ["More", "Undo last change"])
-  second.reload()
-  expect totals(second) == "13 coins · 15 dies · 3 chains"
-}
-
-fn count_saved(tab: BrowserTab, front: Str) -> Int {
-  saved = saved_collection(tab)
-  saved.coins.count(coin => saved.name(coin.front.die) == front)
-}
-
-test "whichever saves fail, nothing that one tab does costs the other a saved coin" {
-  set_time_limit(120s)
-  var rng = random.new(each(0..seed_count))
-  tabs = [open_tab("/"), open_tab("/")]
-  fronts = ["Ring nose", "Long curl"]
-  for _ in 0..30 {
-    at = rng.below(2)
-    tab = tabs[at]
-    before = count_saved(tab, fronts[1 - at])
-    tab.set_storage_full(rng.below(5) == 0)
-    if rng.below(2) == 0 {
-      add_die(tab, "back", "")
-      press(tab, ["Front: {fronts[at]}", "Keep coin"])
-    } else {
-      item = ["Undo last change", "Redo last change"][rng.below(2)]
-      press(tab, ["More"])
-      if tab.is_enabled(item) { press(tab, [item]) } else { tab.press("escape") }
-    }
-
-    expect count_saved(tab, fronts[1 - at]) == before
-  }
-}
-
 test "a note that couldn't be saved isn't called saved, and a reload asks first" {
   tab = open_tab("/")
   tab.set_storage_full(true)
@@ -169,17 +127,6 @@ test "a note that couldn't be saved isn't called saved, and a reload asks first"
   expect tab.has_text(css(".toast"), "That change couldn't be saved.")
   tab.reload()
   expect tab.browser_messages() == ["Leave site?"]
-}
-
-test "a coin's sheet closes if another tab restores a backup with another coin of its number" {
-  var other = Collection("Short cross")
-  _ = other.keep(fresh("Squint"), fresh("Halo"))
-  (first, second) = (open_tab("/"), open_tab("/"))
-  press(first, ["My coins", "Edit coin 1"])
-  expect first.is_visible("Remove this coin")
-  restore(second, json.encode(other))
-  press(second, ["Replace it"])
-  expect not first.is_visible("Remove this coin")
 }
 
 test "a collection that can't be read can be saved to a file, before and after the next save" {

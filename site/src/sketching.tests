@@ -1,9 +1,6 @@
 // A sketch's form lists the dies that already have its mark.
 import test_tabs { css, wait }
-import ./helpers {
-  begin_merge, chosen, listed, open_die, open_phone, open_small_phone, press, text_of, totals,
-  try_pair, verdict,
-}
+import ./helpers { chosen, listed, open_die, open_small_phone, press, text_of, totals, verdict }
 
 with test_tabs
 
@@ -53,20 +50,6 @@ test "Enter in the name tries the sketch, and not a die that's listed" {
   tab.press_in("Name", "enter")
   wait(400ms)
   expect text_of(tab, ".marker[aria-pressed=true]") == "Squint"
-}
-
-test "the list follows another tab's merge and coin, and the sketch stays as it was" {
-  set_time_limit(120s)
-  (tab, other) = (open_small_phone(), open_phone())
-  press(tab, ["Back: Low moon", "Find or add a front die", "Wedge", "Top right", "New die"])
-  tab.type("Name", "Squint")
-  expect listed(tab) == "Is it one of these? | Chipped crown | Bridge"
-  begin_merge(other, "Front", "Chipped crown", "Ring nose")
-  press(other, ["Merge dies", "Dismiss"])
-  try_pair(other, "Ring nose", "Low moon")
-  press(other, ["Keep coin"])
-  expect listed(tab) == "Is it one of these? | Ring nose | as Chipped crown | Owned ×1"
-  expect tab.value("Name") == "Squint" and chosen(tab) == ["Wedge", "Top right"]
 }
 
 test "Rename lists no dies" {

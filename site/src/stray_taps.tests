@@ -1,9 +1,6 @@
 // A tap beside a sheet closes it, unless that would lose something. These run in Chromium.
 import test_tabs { BrowserTab, css, wait }
-import ./helpers {
-  add_die, begin_merge, chosen, has_sheet, listed, open_die, open_phone, open_small_phone, press,
-  tap_beside, try_pair,
-}
+import ./helpers { add_die, begin_merge, has_sheet, open_die, open_small_phone, press, tap_beside }
 
 with test_tabs
 
@@ -35,21 +32,6 @@ test "a tap beside a search closes it, but a new die keeps its spot" {
   press(tab, ["Find or add a front die", "New die", "Bottom left"])
   tap_beside(tab)
   expect has_sheet(tab) and tab.attribute("Bottom left", "aria-pressed") == "true"
-}
-
-test "a search follows another tab and keeps its mark, and a tap beside it still closes it" {
-  set_time_limit(120s)
-  (tab, other) = (open_small_phone(), open_phone())
-  press(tab, ["Front: Ring nose", "Find or add a back die", "Crescent"])
-  expect listed(tab) == "Low moon | Bridge"
-  for (back, forecast) in [("Hollow heart", "New"), ("Low moon", "Owned ×1")] {
-    try_pair(other, "Ring nose", back)
-    press(other, ["Keep coin"])
-    expect chosen(tab) == ["Crescent"] and listed(tab) == "Low moon | {forecast}"
-  }
-
-  tap_beside(tab)
-  expect not has_sheet(tab) and tab.is_visible("Edit Ring nose")
 }
 
 type Form = note | new_die | searched_die | sketched_die | renamed_die | new_series

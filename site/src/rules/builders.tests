@@ -27,3 +27,15 @@ pub fn collect(pairs: [(Label, Label)]) -> Collection {
 
   made
 }
+
+// The sample, with another Cracked crown + Broken arm for each note. They're numbered from 13.
+pub fn sample_with_duplicates(notes: [Text]) -> Collection {
+  var owned = sample_collection()
+  first = copy owned.coins[0]
+  for note in notes {
+    kept = owned.keep(:known(first.front.die), :known(first.back.die))
+    owned.write_note(kept.number, note)
+  }
+
+  owned
+}
