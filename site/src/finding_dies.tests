@@ -1,15 +1,26 @@
-// Finding a die by its mark.
+// Finding a die by its mark or its name.
 import json
-import test_tabs { css, wait }
+import test_tabs { css, open_tab, wait }
 import ./helpers {
   add_die, begin_merge, chosen, listed, open_die, open_small_phone, press, saved_text, store_text,
-  try_pair, verdict,
+  text_of, try_pair, verdict,
 }
 import ./rules/sample { sample_collection }
 
 with test_tabs
 
 const no_dies = "No die to show."
+
+test "a die is found by a part of its name, among those of its own side" {
+  tab = open_tab("/")
+  press(tab, ["Find or add a front die"])
+  tab.type("Search by telltale", "cr")
+  expect text_of(tab, "[role=option] strong") == "Chipped crown | Collar cross | Cracked crown"
+  expect text_of(tab, "[role=option] small")
+    == "Chain C · 1 coin | Chain C · 1 coin | Chain A · 3 coins"
+  press(tab, [css("[role=option] strong", text: "Collar cross")])
+  expect text_of(tab, ".marker[aria-pressed=true]") == "Collar cross"
+}
 
 test "a flaw and a spot each narrow the list, and a second tap clears them" {
   set_time_limit(120s)

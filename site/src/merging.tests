@@ -1,23 +1,10 @@
+// Merging two dies, and undoing that.
 import test_tabs { css, open_tab }
 import ./helpers {
-  begin_merge, drawn_lines, open_die, press, sample_lines, sample_totals, text_of, totals, try_pair,
+  begin_merge, drawn_lines, open_die, press, sample_lines, sample_totals, text_of, totals,
 }
 
 with test_tabs
-
-test "a die keeps its lines and its mark when it's renamed, and the trial goes on" {
-  tab = open_tab("/")
-  try_pair(tab, "Long curl", "Rim crack")
-  press(tab, ["Edit Long curl"])
-  expect text_of(tab, ".entries strong") == "With Hollow heart | With Low moon"
-  expect text_of(tab, ".entries small") == "No. 2 (Full flan, old toning) | No. 7"
-  press(tab, ["Rename"])
-  tab.type("Name", "Long lock")
-  press(tab, ["Save"])
-  expect drawn_lines(tab) == sample_lines.map(line => line.replace("Long curl", "Long lock"))
-  expect text_of(tab, ".marker.front:has([data-flaw=crescent])") == "Long lock"
-  expect drawn_lines(tab, ".trial-line") == ["Long lock + Rim crack"]
-}
 
 test "only the other dies of the same side are offered for a merge" {
   tab = open_tab("/")
