@@ -1,3 +1,4 @@
+// The page as it opens.
 import test_tabs { open_tab }
 import ./helpers { drawn_lines, press, sample_lines, sample_totals, text_of, totals }
 

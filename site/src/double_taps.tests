@@ -1,6 +1,6 @@
 // A thumb often taps twice, and its second tap lands on whatever the first has put there.
 import test_tabs { css, wait }
-import ./helpers { open_phone, press, sample_totals, tap, totals }
+import ./helpers { ask_about_long_note, open_phone, press, sample_totals, tap, totals }
 
 with test_tabs
 
@@ -11,6 +11,45 @@ test "a double tap on a coin's pencil opens that coin, and doesn't remove it" {
   tap(tab, "Edit coin 1", 2)
   expect totals(tab) == sample_totals
   expect tab.is_visible("Coin No. 1")
+}
+
+test "a double tap on a sheet's button doesn't fall through to Keep coin" {
+  set_time_limit(120s)
+  tab = open_phone()
+  press(tab, ["Back: Broken arm", "Find or add a front die", "New die"])
+  wait(1s)
+  expect tab.bounding_box("Try this die").overlaps(tab.bounding_box(css(".dock .primary")))
+  tab.point_at("Try this die", 60.0, 25.0)
+  for _ in 0..2 {
+    tab.pointer_down()
+    tab.pointer_up()
+    wait(150ms)
+  }
+
+  expect totals(tab) == sample_totals
+  wait(1s)
+  tab.pointer_down()
+  tab.pointer_up()
+  expect totals(tab) == "13 coins · 15 dies · 3 chains"
+}
+
+test "a double tap doesn't answer, even where the yes comes up under the thumb" {
+  set_time_limit(120s)
+  tab = ask_about_long_note()
+  yes = tab.bounding_box("Remove it")
+  press(tab, ["Leave it"])
+  button = tab.bounding_box("Remove this coin")
+  tab.point_at("Remove this coin", yes.x + yes.width / 2.0 - button.x, 8.0)
+  for _ in 0..2 {
+    tab.pointer_down()
+    tab.pointer_up()
+    wait(300ms)
+  }
+
+  expect tab.is_visible("Remove coin No. 1?") and totals(tab) == sample_totals
+  tab.pointer_down()
+  tab.pointer_up()
+  expect totals(tab) == "11 coins · 14 dies · 3 chains"
 }
 
 type Errand = keep | merge | correct | remove_coin | start_series

@@ -165,6 +165,16 @@ pub fn open_coin(number: Int) -> BrowserTab {
   tab
 }
 
+// Stops at the question about removing coin 1.
+pub fn ask_about_long_note() -> BrowserTab {
+  var owned = sample_collection()
+  owned.write_note(1, "W".repeat(600))
+  tab = open_small_phone()
+  store(tab, owned)
+  press(tab, ["My coins", "Edit coin 1", "Remove this coin"])
+  tab
+}
+
 pub fn expect_thumb_sized(tab: BrowserTab, selector: Str) {
   boxes = tab.bounding_boxes(css(selector))
   expect not boxes.is_empty() and boxes.all(box => box.width >= 44.0 and box.height >= 44.0)

@@ -1,3 +1,4 @@
+// Keeping the coin in the hand.
 import json
 import test_tabs { css, open_tab }
 import ./helpers {
@@ -29,22 +30,6 @@ test "a duplicate that's kept is counted on its line" {
   tab.click("Back: Broken arm")
   tab.click("Keep coin")
   expect drawn_lines(tab) == sample_lines and text_of(tab, ".count") == "×3"
-}
-
-test "changes are undone and redone in order, and only the latest has a notice" {
-  tab = open_tab("/")
-  for back in ["Broken arm", "Rim crack"] {
-    try_pair(tab, "Ring nose", back)
-    press(tab, ["Keep coin"])
-  }
-
-  press(tab, ["Undo"])
-  expect totals(tab) == "13 coins · 14 dies · 3 chains"
-  press(tab, ["More", "Undo last change"])
-  expect tab.is_visible("Undone: Kept coin No. 13.") and totals(tab) == sample_totals
-  tab.click("Redo")
-  expect tab.is_visible("Kept coin No. 13.")
-  expect drawn_lines(tab) == (sample_lines + ["Ring nose + Broken arm"]).sorted()
 }
 
 fn sample_with_used_up(counter: Str) -> Text {

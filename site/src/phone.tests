@@ -1,8 +1,8 @@
-// These need real layout, and so they run in Chromium.
+// The page fits a phone. These need real layout, and so they run in Chromium.
 import test_tabs { BrowserTab, css, wait }
 import ./helpers {
   expect_each_encloses, expect_line_joins_picks, expect_on_screen, expect_thumb_sized, listed,
-  open_phone, open_small_phone, press, rename_die, sample_totals, totals, try_pair,
+  open_phone, open_small_phone, press, rename_die, try_pair,
 }
 
 with test_tabs
@@ -26,26 +26,6 @@ test "the trial line really touches the two markers" {
   tab = open_phone(width: each(390, 1280))
   try_pair(tab, "Ring nose", "Low moon")
   expect_line_joins_picks(tab)
-}
-
-test "a double tap on a sheet's button doesn't fall through to Keep coin" {
-  set_time_limit(120s)
-  tab = open_phone()
-  press(tab, ["Back: Broken arm", "Find or add a front die", "New die"])
-  wait(1s)
-  expect tab.bounding_box("Try this die").overlaps(tab.bounding_box(css(".dock .primary")))
-  tab.point_at("Try this die", 60.0, 25.0)
-  for _ in 0..2 {
-    tab.pointer_down()
-    tab.pointer_up()
-    wait(150ms)
-  }
-
-  expect totals(tab) == sample_totals
-  wait(1s)
-  tab.pointer_down()
-  tab.pointer_up()
-  expect totals(tab) == "13 coins · 15 dies · 3 chains"
 }
 
 test "a bridge that's kept stays in view, though its chains are rearranged" {

@@ -1,9 +1,10 @@
-// Remove this coin asks first.
+// Removing a coin, which asks first, and a die that has none left.
 import json
-import test_tabs { BrowserTab, css, open_tab, wait }
+import test_tabs { css, open_tab }
 import ./helpers {
-  expect_on_screen, expect_thumb_sized, open_small_phone, press, question, sample_totals,
-  saved_text, screens, store, text_of, totals,
+  ask_about_long_note, drawn_lines, expect_on_screen, expect_thumb_sized, open_die,
+  open_small_phone, press, question, sample_lines, sample_totals, saved_text, screens, text_of,
+  totals, try_pair, verdict,
 }
 import ./rules/sample { sample_collection }
 
@@ -37,34 +38,6 @@ test "Escape answers no, and a coin with no note is said to have none" {
   expect totals(tab) == sample_totals
 }
 
-fn ask_about_long_note() -> BrowserTab {
-  var owned = sample_collection()
-  owned.write_note(1, "W".repeat(600))
-  tab = open_small_phone()
-  store(tab, owned)
-  press(tab, ["My coins", "Edit coin 1", "Remove this coin"])
-  tab
-}
-
-test "a double tap doesn't answer, even where the yes comes up under the thumb" {
-  set_time_limit(120s)
-  tab = ask_about_long_note()
-  yes = tab.bounding_box("Remove it")
-  press(tab, ["Leave it"])
-  button = tab.bounding_box("Remove this coin")
-  tab.point_at("Remove this coin", yes.x + yes.width / 2.0 - button.x, 8.0)
-  for _ in 0..2 {
-    tab.pointer_down()
-    tab.pointer_up()
-    wait(300ms)
-  }
-
-  expect tab.is_visible("Remove coin No. 1?") and totals(tab) == sample_totals
-  tab.pointer_down()
-  tab.pointer_up()
-  expect totals(tab) == "11 coins · 14 dies · 3 chains"
-}
-
 test "the question and its buttons fit any screen, however long the note" {
   set_time_limit(120s)
   tab = ask_about_long_note()
@@ -74,4 +47,28 @@ test "the question and its buttons fit any screen, however long the note" {
     expect_on_screen(tab, "dialog.confirm :is(h2, button)")
     expect_thumb_sized(tab, "dialog.confirm button")
   }
+}
+
+test "removing a coin can break a chain in two, and Undo mends it" {
+  tab = open_tab("/")
+  press(tab, ["My coins", "Edit coin 4", "Remove this coin", "Remove it"])
+  expect totals(tab) == "11 coins · 14 dies · 4 chains"
+  expect drawn_lines(tab) == sample_lines.filter(line => line != "Split chin + Low moon")
+  press(tab, ["Undo"])
+  expect drawn_lines(tab) == sample_lines
+}
+
+test "a die outlives its last coin, is no chain to bridge to, and can then be removed" {
+  tab = open_tab("/")
+  open_die(tab, "Front", "Ring nose")
+  expect not tab.is_visible("Remove this die")
+  press(tab, [
+    "Done", "Dismiss", "My coins", "Edit coin 5", "Remove this coin", "Remove it", "Done",
+  ])
+
+  expect text_of(tab, ".band.loose") == "No coin yet"
+  try_pair(tab, "Ring nose", "Low moon")
+  expect verdict(tab) == "New pairing | Adds a die to Chain B, making 8 dies."
+  press(tab, ["Edit Ring nose", "Remove this die"])
+  expect totals(tab) == "11 coins · 13 dies · 3 chains" and tab.is_disabled("Keep coin")
 }

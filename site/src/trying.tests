@@ -1,3 +1,4 @@
+// Picking two dies, and reading the verdict.
 import test_tabs { css, open_tab }
 import ./helpers { drawn_lines, sample_lines, text_of, try_pair, verdict }
 

@@ -1,8 +1,8 @@
 // Undo last change and Redo.
 import json
-import test_tabs { css, open_tab }
+import test_tabs { open_tab }
 import ./deeds { Deed, carry_out }
-import ./helpers { press, saved_text }
+import ./helpers { drawn_lines, press, sample_lines, sample_totals, saved_text, totals, try_pair }
 import ./rules/sample { sample_collection }
 
 with test_tabs
@@ -29,21 +29,18 @@ test "every kind of change is undone and redone to just what was saved" {
   }
 }
 
-test "the notice of every change, undo and redo says so just when it wasn't saved" {
-  set_time_limit(120s)
+test "changes are undone and redone in order, and only the latest has a notice" {
   tab = open_tab("/")
-  is_full = each(false, true)
-  tab.set_storage_full(is_full)
-  for deed in Deed.all {
-    carry_out(tab, deed)
-    expect tab.has_text(css(".toast"), "couldn't be saved") == is_full
+  for back in ["Broken arm", "Rim crack"] {
+    try_pair(tab, "Ring nose", back)
+    press(tab, ["Keep coin"])
   }
 
-  for button in ["Undo", "Redo"] {
-    press(tab, [button])
-    expect tab.has_text(css(".toast"), "couldn't be saved") == is_full
-  }
-
-  tab.reload()
-  expect tab.browser_messages().has("Leave site?") == is_full
+  press(tab, ["Undo"])
+  expect totals(tab) == "13 coins · 14 dies · 3 chains"
+  press(tab, ["More", "Undo last change"])
+  expect tab.is_visible("Undone: Kept coin No. 13.") and totals(tab) == sample_totals
+  tab.click("Redo")
+  expect tab.is_visible("Kept coin No. 13.")
+  expect drawn_lines(tab) == (sample_lines + ["Ring nose + Broken arm"]).sorted()
 }

@@ -1,7 +1,9 @@
-// My coins finds a coin by the words that the page writes for it, or once wrote.
+// My coins lists the coins, and finds one by the words that the page writes for it, or once wrote.
 import random
-import test_tabs { css, open_tab }
-import ./helpers { begin_merge, coins_found, open_die, press, seed_count, store }
+import test_tabs { css, open_tab, wait }
+import ./helpers {
+  begin_merge, coins_found, open_die, press, seed_count, store, text_of, try_pair, verdict,
+}
 import ./rules/builders { sample_id }
 import ./rules/coins { Coin }
 import ./rules/collection { Collection }
@@ -9,6 +11,30 @@ import ./rules/dies { DieId, Name, Telltale }
 import ./rules/sample { sample_collection }
 
 with test_tabs
+
+test "the coins are listed newest first, and can be searched by either die" {
+  tab = open_tab("/")
+  press(tab, ["My coins"])
+  expect tab.count(css("td strong")) == 12
+  tab.type("Search coins", "moon")
+  wait(1s)
+  expect text_of(tab, "td strong") == "Long curl + Low moon | Split chin + Low moon"
+  expect text_of(tab, "tbody tr > :first-child") == "7 | 4"
+}
+
+test "a note shows up when its coin is offered again, unless it was canceled" {
+  tab = open_tab("/")
+  press(tab, ["My coins"])
+  for (note, button) in [(" Holed ", "Save"), ("Perfect", "Cancel")] {
+    press(tab, ["Edit coin 7"])
+    tab.type("Note", note)
+    press(tab, [button])
+  }
+
+  press(tab, ["Done"])
+  try_pair(tab, "Long curl", "Low moon")
+  expect verdict(tab) == "Duplicate | You own 1 of this pair: No. 7 (Holed)."
+}
 
 test "a coin is found by its pair or its number, as the page writes them" {
   tab = open_tab("/")
