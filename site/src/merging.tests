@@ -39,6 +39,29 @@ test "a merge can be undone on another day, and a coin bought since then stays" 
   expect drawn_lines(tab) == (sample_lines + ["Cracked crown + Low moon"]).sorted()
 }
 
+test "a die's sheet lists its own merges first, and counts the coins that each has brought" {
+  tab = open_tab("/")
+  for (gone, kept) in [
+    ("Chipped crown", "Collar cross"),
+    ("Collar cross", "Cracked crown"),
+    ("Split chin", "Cracked crown"),
+  ] {
+    begin_merge(tab, "Front", gone, kept)
+    press(tab, ["Merge dies"])
+  }
+
+  expect totals(tab) == "12 coins · 11 dies · 1 chain"
+  open_die(tab, "Front", "Cracked crown")
+  expect text_of(tab, ".merged strong") == "Split chin | Collar cross | Chipped crown"
+  expect text_of(tab, ".merged small") == "Brought 2 coins | Brought 2 coins | Brought 1 coin"
+  press(tab, ["Undo merge of Chipped crown"])
+  expect tab.is_visible("Made Chipped crown its own die again.")
+  expect totals(tab) == "12 coins · 12 dies · 1 chain"
+  open_die(tab, "Front", "Cracked crown")
+  expect text_of(tab, ".merged strong") == "Split chin | Collar cross"
+  expect text_of(tab, ".merged small") == "Brought 2 coins | Brought 1 coin"
+}
+
 test "a merge that's canceled changes nothing" {
   tab = open_tab("/")
   begin_merge(tab, "Front", "Chipped crown", "Cracked crown")

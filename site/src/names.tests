@@ -39,6 +39,16 @@ test "a name that's taken is refused, and a form that's left changes nothing" {
   expect tab.is_visible("Coin in hand? Tap its two dies.") and tab.count(css(".marker")) == 14
 }
 
+test "a name that's too long is refused until it's retyped, and Dismiss forgets the name" {
+  tab = open_tab("/")
+  add_die(tab, "front", "W".repeat(29))
+  expect text_of(tab, ".problem") == "Use 1 to 28 letters, so that it fits the diagram."
+  tab.type("Name", "Squint")
+  expect tab.count(css(".problem")) == 0
+  press(tab, ["Try this die", "Dismiss", "Find or add a front die", "New die"])
+  expect tab.value("Name") == "" and offer(tab) == "Crack at top"
+}
+
 test "a pasted name is taken if it reads the same, and is blank if nothing of it shows" {
   tab = open_tab("/")
   add_die(tab, "front", each("Long\u{a0}curl", "Long curl\u{200b}"))
@@ -111,6 +121,14 @@ test "a name is taken without its accents, even once its die is merged" {
   press(tab, ["Merge dies", "Dismiss"])
   add_die(tab, "front", "Ecu mark")
   expect text_of(tab, ".problem") == "You already have a merged die called Écu mark."
+}
+
+test "a die can respell its own name, which is then taken in the old spelling too" {
+  tab = open_tab("/")
+  rename_die(tab, "Front", "Ring nose", "RÍNG NOSE")
+  expect tab.is_visible("Saved RÍNG NOSE.")
+  rename_die(tab, "Front", "Long curl", "Ring nose")
+  expect text_of(tab, ".problem") == "You already have a front die called RÍNG NOSE."
 }
 
 // As it was saved when the two apostrophes made two names.

@@ -56,6 +56,31 @@ test "a picked die is let go if another tab changes only its flaw, or only its s
   expect first.is_visible("Front: Ring nose") and text_of(first, ".marker[aria-pressed=true]") == ""
 }
 
+test "the last step of a merge outlasts a rename of a third die, but not of its twin" {
+  (first, second) = (open_tab("/"), open_tab("/"))
+  begin_merge(first, "Front", "Ring nose", "Long curl")
+  press(first, ["Keep the name Ring nose"])
+  rename_die(second, "Back", "Low moon", "Half moon")
+  expect first.is_visible("Which name stays?")
+  expect text_of(first, ".choice[aria-pressed=true] strong") == "Ring nose"
+  rename_die(second, "Front", "Long curl", "Long lock")
+  expect not has_sheet(first) and text_of(first, ".marker[aria-pressed=true]") == "Ring nose"
+  expect totals(first) == sample_totals
+}
+
+test "an unnamed sketch stays unnamed when its partner is let go" {
+  (first, second) = (open_tab("/"), open_tab("/"))
+  press(first, ["Find or add a front die", "New die", "Pellet", "Left", "Try this die"])
+  press(first, ["Back: Low moon"])
+  rename_die(second, "Back", "Low moon", "Half moon")
+  expect first.is_visible("Now tap its back die.")
+    and text_of(first, ".slot bdi") == "Pellet at left"
+  press(first, ["Edit Pellet at left"])
+  expect first.value("Name") == ""
+  press(first, ["Ring", "Try this die"])
+  expect text_of(first, ".slot bdi") == "Ring at left"
+}
+
 test "a sketch leaves the trial if another tab keeps a die of that name first" {
   (first, second) = (open_tab("/"), open_tab("/"))
   for tab in [first, second] {
