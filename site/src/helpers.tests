@@ -233,7 +233,7 @@ pub fn saved_collection(tab: BrowserTab) -> Collection {
 }
 
 // The page takes this for another tab's save. A tab that's asleep doesn't hear of it.
-pub fn store_text(tab: BrowserTab, text: Str, is_heard: Bool = true) {
+pub fn store_text(tab: BrowserTab, text: Str?, is_heard: Bool = true) {
   tab.store(:unsent, "collection", text, is_heard: is_heard)
 }
 

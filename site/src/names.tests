@@ -58,6 +58,14 @@ test "a pasted name is taken if it reads the same, and is blank if nothing of it
   expect text_of(tab, ".marker.fresh") == "Crack at top"
 }
 
+test "an accent alone is a name, and a sketch reopens with its typed name tidied" {
+  tab = open_tab("/")
+  (typed, name) = each(("\u{301}", "\u{301}"), ("  Bent   nose ", "Bent nose"))
+  add_die(tab, "front", typed)
+  press(tab, [css(".slot:not(.vacant)")])
+  expect tab.value("Name") == name
+}
+
 // A name is the same name whatever its accents, or its kind of apostrophe.
 
 fn open_with_front(name: Str) -> BrowserTab {

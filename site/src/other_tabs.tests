@@ -14,6 +14,7 @@ import ./rules/changes { Change }
 import ./rules/coins { Correction }
 import ./rules/collection { Collection }
 import ./rules/dies { Telltale }
+import ./rules/sample { sample_collection }
 
 with test_tabs
 
@@ -56,6 +57,46 @@ test "a picked die is let go if another tab changes only its flaw, or only its s
   expect first.is_visible("Front: Ring nose") and text_of(first, ".marker[aria-pressed=true]") == ""
 }
 
+test "a pick comes back if another tab undoes its merge, but not its removal or its rename" {
+  tab = open_tab("/")
+  press(tab, ["Front: Ring nose"])
+  (changes, comes_back) = each<(List<Change>, Bool)>(
+    ([:merge(gone: ring_nose, kept: long_curl)], true),
+    ([:remove_coin(5), :remove_die(ring_nose)], false),
+    ([:rename(ring_nose, Telltale { name: "Squint" })], false),
+  )
+  change_elsewhere(tab, changes)
+  expect text_of(tab, ".slot bdi") == ""
+  store(tab, sample_collection())
+  expect text_of(tab, ".slot bdi") == (if comes_back { "Ring nose" } else { "" })
+}
+
+test "each of a die's sheets closes for good, however another tab takes the die away" {
+  set_time_limit(120s)
+  tab = open_tab("/")
+  change_elsewhere(tab, [:rename(ring_nose, Telltale { name: "Squint" }), :remove_coin(5)])
+  before = saved_collection(tab)
+  open_die(tab, "Front", "Squint")
+  twin = css("[role=option] strong", text: "Long curl")
+  press(tab, each<List<Text>>([], ["Rename"], ["Merge"], ["Merge", twin]))
+  change_elsewhere(tab, [:merge(gone: collar_cross, kept: chipped_crown)])
+  expect has_sheet(tab)
+
+  // Clearing the storage brings back the sample, where that die has another name.
+  rival = each<Change?>(:merge(gone: ring_nose, kept: cracked_crown), :remove_die(ring_nose), none)
+  if rival is some(change) { change_elsewhere(tab, [change]) } else { store_text(tab, none) }
+  expect not has_sheet(tab)
+  store(tab, before)
+  expect not has_sheet(tab) and tab.is_visible("Front: Squint")
+}
+
+test "the last step of a merge closes if another tab merges the twin away" {
+  tab = open_tab("/")
+  begin_merge(tab, "Front", "Ring nose", "Long curl")
+  change_elsewhere(tab, [:merge(gone: long_curl, kept: each(ring_nose, cracked_crown))])
+  expect not has_sheet(tab) and text_of(tab, ".slot bdi") == "Ring nose"
+}
+
 test "the last step of a merge outlasts a rename of a third die, but not of its twin" {
   (first, second) = (open_tab("/"), open_tab("/"))
   begin_merge(first, "Front", "Ring nose", "Long curl")
@@ -94,6 +135,17 @@ test "a sketch leaves the trial if another tab keeps a die of that name first" {
   press(second, ["Keep coin"])
   expect first.is_visible("Back: Crack at top 2")
     and totals(first) == "14 coins · 16 dies · 3 chains"
+}
+
+test "a sketch comes back as it was if another tab frees its name again" {
+  tab = open_tab("/")
+  typed = each("", "Crack at top")
+  add_die(tab, "front", typed)
+  change_elsewhere(tab, [:rename(ring_nose, Telltale { name: "Crack at top" })])
+  expect text_of(tab, ".slot bdi") == ""
+  store(tab, sample_collection())
+  press(tab, ["Edit Crack at top"])
+  expect tab.value("Name") == typed
 }
 
 test "the notes close if another tab removes the pair's coins, and the trial goes on" {
@@ -210,6 +262,15 @@ test "only that pick is let go, however its die changes and whenever this tab fi
 
   press(tab, ["Save", "Edit coin 5"])
   expect coin_sheet(tab) == "Ring nose | Low moon | Checked" and saved_text(tab) != theirs
+}
+
+test "a correction's pick doesn't come back when another tab undoes its merge" {
+  set_time_limit(120s)
+  tab = open_coin(5)
+  change_die(tab, "front", "Collar cross")
+  change_elsewhere(tab, [:merge(gone: collar_cross, kept: chipped_crown)])
+  store(tab, sample_collection())
+  expect coin_sheet(tab) == "Ring nose | Stray pellet | Sharp portrait"
 }
 
 test "a pick outlasts another tab's change to something else, even a merge that moves the coin" {

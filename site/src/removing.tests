@@ -72,3 +72,12 @@ test "a die outlives its last coin, is no chain to bridge to, and can then be re
   press(tab, ["Edit Ring nose", "Remove this die"])
   expect totals(tab) == "11 coins · 13 dies · 3 chains" and tab.is_disabled("Keep coin")
 }
+
+test "a die that's removed is picked again when that's undone" {
+  tab = open_tab("/")
+  press(tab, ["My coins", "Edit coin 5", "Remove this coin", "Remove it", "Done"])
+  press(tab, ["Front: Ring nose", "Edit Ring nose", "Remove this die"])
+  expect text_of(tab, ".slot bdi") == ""
+  press(tab, ["Undo"])
+  expect text_of(tab, ".slot bdi") == "Ring nose"
+}

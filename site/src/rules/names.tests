@@ -1,3 +1,4 @@
+import json
 import ./builders { fresh, sample_id }
 import ./dies { Telltale }
 import ./sample { sample_collection }
@@ -38,6 +39,21 @@ test "the thousandth die with the longest telltale still gets a name that fits" 
 
   offered = suggest_name(:crescent, :bottom_right, owned, :back)
   expect read_name(offered, owned, :back) == "Crescent at bottom righ 1000"
+}
+
+test "a die can keep a name that was saved twice, but isn't offered it" {
+  text = json.encode(sample_collection()).replace("Cracked crown", "Crack at top")
+  owned = json.decode<Collection>(text.replace("Long curl", "Crack at top"))
+  expect read_name("Crack at top", owned, :front, renamed: long_curl) == "Crack at top"
+  expect suggest_name(:crack, :top, owned, :front, renamed: long_curl) == "Crack at top 2"
+}
+
+test "a refusal names the older of two dies that were saved with one name" {
+  owned =
+    json.decode<Collection>(json.encode(sample_collection()).replace("Ring nose", "LONG CURL"))
+  expect read_name("long curl", owned, :front) fails BadName {
+    reason: "You already have a front die called Long curl.",
+  }
 }
 
 table Invisible    | text: Str {
