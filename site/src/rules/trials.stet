@@ -27,7 +27,8 @@ pub fn Trial.picking(self, side: Side, pick: Pick?) -> Trial {
   if side == :front { Trial { ..self, front: pick } } else { Trial { ..self, back: pick } }
 }
 
-// Lets go of any die that has left the diagram since it was picked.
+// The trial as it's shown, without a die that has left the diagram or a sketch whose name has been
+// taken. Those are only hidden, so an Undo brings them back, unless something's been picked since.
 pub fn Trial.within(self, owned: Collection) -> Trial {
   claim every side: Side {
     if @pick(side) is some(pick) and owned.accepts(pick, side) {

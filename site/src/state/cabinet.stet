@@ -113,13 +113,15 @@ action announce(summary: Text, offered: Direction) {
 
 pub fn hide_notice() { announce.stop() }
 
+// Everything that another tab's save does to this one starts here. It runs as soon as this tab
+// hears of the save, or else from `read_again`, just before this tab's own next change.
 fn catch_up() {
   // Undo would otherwise erase what another tab has saved.
   @history.clear()
   hide_notice()
 
-  hand.let_go_of_changed_dies(@last_seen)
-  sheets.let_go_of_changed_dies(@last_seen)
-  sheets.close_if_changed(@last_seen)
+  // The trial goes first, since the sheet of a duplicate's notes depends on it.
+  hand.catch_up(@last_seen)
+  sheets.catch_up(@last_seen)
   @last_seen = @owned
 }

@@ -3,7 +3,7 @@ import ../rules/collection { Collection }
 import ../rules/dies { Pick, Side }
 import ../rules/findings { examine }
 import ../rules/layout { lay_out, marker_id }
-import ../rules/recognition { recognizes_pick }
+import ../rules/recognition { caught_up_trial }
 import ../rules/tags { place_tags }
 import ../rules/trials { Trial }
 import ./cabinet
@@ -43,13 +43,8 @@ pub fn dismiss() {
   taps.settle()
 }
 
-pub fn let_go_of_changed_dies(seen: Collection) {
-  for side in Side.all {
-    if @picks.pick(side) is some(pick) and not recognizes_pick(seen, cabinet.owned, pick) {
-      @picks = @picks.picking(side, none)
-    }
-  }
-}
+// Another tab has saved, and this one had been showing `seen`.
+pub fn catch_up(seen: Collection) { @picks = caught_up_trial(seen, cabinet.owned, @picks) }
 
 pub fn keep() {
   (front, back) = @trial.pair() else return

@@ -2,7 +2,7 @@
 import ../rules/coins { Correction }
 import ../rules/collection { Collection }
 import ../rules/dies { Description, DieId, Pick, Side, Sketch }
-import ../rules/recognition { recognizes_coin, recognizes_die, without_changed_picks }
+import ../rules/recognition { caught_up_correction, recognizes_coin, still_stands }
 import ./cabinet
 import ./hand
 import ./taps
@@ -21,74 +21,52 @@ pub type Sheet =
   | new_series
   | backup
 
-var requested: Sheet? = none
+pub var current: Sheet? = none
 
 // What each side's form opens with, while the die that it sketched is in the trial.
 var sketches = Map<Side, Sketch>()
 
-// Another tab can take away the very thing that a sheet is about.
-live is_stale = match @requested {
-  some(:die(side, id) | :rename(side, id) | :find_twin(side, id)) =>
-    not cabinet.owned.has_standing(id, side)
-  some(:merge(_, first, second)) => not cabinet.owned.can_merge(first, second)
-  some(:coin(number, _) | :change_die(number, _, _)) =>
-    not cabinet.owned.coins.any(coin => coin.number == number)
-  some(:duplicates) => hand.finding?.headline != :duplicate
-  else => false
-}
-
-pub live current: Sheet? = if @is_stale { none } else { @requested }
-
-task close_when_stale {
-  run while @is_stale
-
-  close()
-}
-
-// It can also put something else under that thing's number.
-pub fn close_if_changed(seen: Collection) {
-  is_recognized = match @requested {
-    some(:die(_, id) | :rename(_, id) | :find_twin(_, id)) =>
-      recognizes_die(seen, cabinet.owned, id)
-    some(:merge(_, first, second)) =>
-      [first, second].all(id => recognizes_die(seen, cabinet.owned, id))
-    some(:coin(number, _) | :change_die(number, _, _)) =>
-      recognizes_coin(seen, cabinet.owned, number)
-    else => true
-  }
-
-  if not is_recognized { close() }
-}
-
-pub fn let_go_of_changed_dies(seen: Collection) {
-  now = copy cabinet.owned
-  if edit @requested is some(:coin(_, draft) | :change_die(_, draft, _)) {
-    draft = without_changed_picks(seen, now, draft)
-  }
+// Unlike `open`, this leaves the latest notice on the screen.
+fn show(sheet: Sheet?) {
+  @current = sheet
+  taps.settle()
 }
 
 pub fn open(sheet: Sheet) {
   claim never uses Storage
 
   cabinet.hide_notice()
-  @requested = sheet
-  taps.settle()
+  show(sheet)
 }
 
-pub fn close() {
-  @requested = none
-  taps.settle()
+pub fn close() { show(none) }
+
+// Another tab has saved, and this one had been showing `seen`.
+pub fn catch_up(seen: Collection) {
+  now = copy cabinet.owned
+  if @current is some(sheet) and not sheet.still_applies(seen, now) { close() }
+  if edit @current is some(:coin(_, draft) | :change_die(_, draft, _)) {
+    draft = caught_up_correction(seen, now, draft)
+  }
+}
+
+// Whether what the sheet is about is still there, and is what it was. There's no `else`, so that a
+// new sheet has to be given an answer.
+fn Sheet.still_applies(self, seen: Collection, now: Collection) -> Bool {
+  match self {
+    :die(side, id) | :rename(side, id) | :find_twin(side, id) => still_stands(seen, now, id, side)
+    :merge(side, first, second) => [first, second].all(id => still_stands(seen, now, id, side))
+    :coin(number, _) | :change_die(number, _, _) => recognizes_coin(seen, now, number)
+    :duplicates => hand.finding?.headline == :duplicate
+    :find_die(_) | :fresh_die(_, _) | :coins | :new_series | :backup => true
+  }
 }
 
 // A search that was opened from a coin's sheet returns there.
 pub fn leave() {
   claim never uses Storage
 
-  if @requested is some(:change_die(number, draft, _)) {
-    open(:coin(number, draft))
-  } else {
-    close()
-  }
+  if @current is some(:change_die(number, draft, _)) { open(:coin(number, draft)) } else { close() }
 }
 
 // Picking the coin's own die lets go of any other, and so leaves that side as it is.
@@ -96,17 +74,18 @@ pub fn pick_for_coin(id: DieId) {
   // The collection is untouched until Save.
   claim never uses Storage
 
-  some(:change_die(number, draft, side)) = @requested else return
+  some(:change_die(number, draft, side)) = @current else return
   is_own = cabinet.owned.coins.any(coin => coin.number == number and coin.die(side) == id)
   open(:coin(number, draft.picking(side, if is_own { none } else { id })))
 }
 
 pub fn save_coin(number: Int, correction: Correction) {
+  seen = copy cabinet.owned
   is_saved = cabinet.make(:correct(number, correction))
 
-  // If just a pick has been let go, the sheet stays, to try again. `open` would hide the notice.
-  if is_saved or @current is none { @requested = :coins }
-  taps.settle()
+  // If another tab has changed only a pick, the sheet stays, to try again.
+  can_try_again = not is_saved and recognizes_coin(seen, cabinet.owned, number)
+  if can_try_again { taps.settle() } else { show(:coins) }
 }
 
 // Puts a sheet's answer in the trial.
