@@ -4,7 +4,8 @@ import ./dies { DieId, Name, Pick, Telltale }
 import ./sample { sample_collection }
 
 pub fn fresh(name: Str) -> Pick {
-  :fresh(Telltale { name: Name.of(name) else panic("that name doesn't fit") })
+  telltale = Telltale { name: Name.of(name) else panic("that name doesn't fit") }
+  :fresh(telltale, is_name_offered: false)
 }
 
 pub fn id_of(owned: Collection, name: Str) -> DieId {

@@ -69,7 +69,7 @@ pub fn Collection.has_standing(self, id: DieId, side: Side) -> Bool { stands(@di
 pub fn Collection.accepts(self, pick: Pick, side: Side) -> Bool {
   match pick {
     :known(id) => @has_standing(id, side)
-    :fresh(telltale) => @is_free(telltale.name, side)
+    :fresh(telltale, _) => @is_free(telltale.name, side)
   }
 }
 
@@ -81,7 +81,7 @@ fn Collection.is_free(self, name: Str, side: Side, renamed: DieId? = none) -> Bo
 pub fn Collection.telltale(self, pick: Pick) -> Telltale {
   match pick {
     :known(id) => @dies[id].telltale
-    :fresh(telltale) => telltale
+    :fresh(telltale, _) => telltale
   }
 }
 
@@ -109,7 +109,7 @@ pub fn Collection.keep(edit self, front: Pick, back: Pick) -> Coin {
 
   if not (@accepts(front, :front) and @accepts(back, :back)) { fail Refusal.no_such_die }
   if @next_coin == Int.max_value() { fail Refusal.no_coin_number }
-  fresh_count = [front, back].count(pick => pick is :fresh(_))
+  fresh_count = [front, back].count(pick => pick is :fresh(_, _))
   if @next_die > Int.max_value() - fresh_count { fail Refusal.no_die_number }
 
   front_die = @admit(front, :front)
@@ -123,7 +123,7 @@ pub fn Collection.keep(edit self, front: Pick, back: Pick) -> Coin {
 fn Collection.admit(edit self, pick: Pick, side: Side) -> DieId {
   match pick {
     :known(id) => id
-    :fresh(telltale) => {
+    :fresh(telltale, _) => {
       id = DieId(@next_die)
       @dies[id] = Die { side, telltale }
       proof still_lead_to_standing(old @dies, @dies)

@@ -18,16 +18,19 @@ pub fn Side.other(self) -> Side {
 
 pub type Name = Text where 1 <= it.char_count() <= max_name_length
 
-// Names are sorted by this. It ignores case, the kind of space, and the characters that don't show,
-// which pasted text often has.
-pub fn spelling(name: Str) -> Text {
+// A name as it reads, with plain spaces, and without the characters that don't show, which pasted
+// text often has.
+fn visible_part(name: Str) -> Text {
   var shown = ""
   for char in name.chars {
     if not unicode.is_default_ignorable(char) { shown.push_char(char) }
   }
 
-  unicode.name_key(unicode.words(shown).join(" "))
+  unicode.words(shown).join(" ")
 }
+
+// Names are sorted by this, which also ignores case.
+pub fn spelling(name: Str) -> Text { unicode.name_key(visible_part(name)) }
 
 // Names are compared and searched by this, which also ignores accents and the kind of apostrophe.
 pub fn name_key(name: Str) -> Text {
@@ -80,14 +83,11 @@ pub data Telltale { name: Name, flaw: Flaw = :crack, spot: Spot = :top }
 // A telltale in a form, whose name may be blank or unfit.
 pub data Sketch { name: Text, flaw: Flaw = :crack, spot: Spot = :top }
 
-pub fn Telltale.sketch(self) -> Sketch { Sketch { name: @name, flaw: @flaw, spot: @spot } }
-
-// What a die's form gives. The name is the offered one if its field was left blank.
-pub data Description { telltale: Telltale, is_name_offered: Bool }
+pub fn Sketch.is_unnamed(self) -> Bool { visible_part(@name).is_empty() }
 
 // An offered name describes the mark, so it's left out, and is offered afresh if that changes.
-pub fn Description.sketch(self) -> Sketch {
-  if @is_name_offered { Sketch { ..@telltale.sketch(), name: "" } } else { @telltale.sketch() }
+pub fn Telltale.sketch(self, is_name_offered: Bool = false) -> Sketch {
+  Sketch { name: if is_name_offered { "" } else { @name }, flaw: @flaw, spot: @spot }
 }
 
 // A die that's merged into another is kept, so that the merge can be undone at any time.
@@ -114,5 +114,6 @@ spec fn are_namesakes(all_dies: Map<DieId, Die>, a: DieId, b: DieId) -> Bool {
     and first.is_called(second.telltale.name, second.side)
 }
 
-// One die of a coin in the hand. A fresh one isn't in the collection until the coin is kept.
-pub type Pick = known(DieId) | fresh(Telltale)
+// One die of a coin in the hand. A fresh one isn't in the collection until the coin is kept, and
+// has the offered name if its form's field was left blank.
+pub type Pick = known(DieId) | fresh(telltale: Telltale, is_name_offered: Bool)

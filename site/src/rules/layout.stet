@@ -23,7 +23,7 @@ pub data Layout {
 pub fn marker_id(pick: Pick, side: Side) -> HtmlName {
   match pick {
     :known(id) => "die-{Int(id)}"
-    :fresh(_) => "fresh-{side.name}"
+    :fresh(_, _) => "fresh-{side.name}"
   }
 }
 

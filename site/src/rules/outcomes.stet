@@ -7,7 +7,7 @@ import ./dies { Die, DieId, Pick, Side, Telltale }
 spec fn may_pick(owned: Collection, pick: Pick, side: Side) -> Bool {
   match pick {
     :known(id) => owned.dies.get(id) is some(die) and die.side == side and die.merged_into is none
-    :fresh(telltale) => every _, die in owned.dies { not die.is_called(telltale.name, side) }
+    :fresh(telltale, _) => every _, die in owned.dies { not die.is_called(telltale.name, side) }
   }
 }
 
@@ -44,7 +44,7 @@ spec fn is_struck_from(
   if not face.earlier.is_empty() { return false }
   match pick {
     :known(id) => face.die == id
-    :fresh(telltale) => not before.dies.has(face.die)
+    :fresh(telltale, _) => not before.dies.has(face.die)
       and after.dies.get(face.die) == Die { side, telltale }
   }
 }

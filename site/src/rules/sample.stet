@@ -53,5 +53,5 @@ pub fn sample_collection() -> Collection {
 
 fn SampleDie.pick(self, ids: Map<SampleDie, DieId>) -> Pick {
   if ids.get(self) is some(id) { return :known(id) }
-  :fresh(Telltale { name: @called, flaw: @flaw, spot: @spot })
+  :fresh(Telltale { name: @called, flaw: @flaw, spot: @spot }, is_name_offered: false)
 }

@@ -1,7 +1,7 @@
 // Which sheet is open over the diagram.
 import ../rules/coins { Correction }
 import ../rules/collection { Collection }
-import ../rules/dies { Description, DieId, Pick, Side, Sketch }
+import ../rules/dies { DieId, Pick, Side, Sketch }
 import ../rules/recognition { caught_up_correction, recognizes_coin, still_stands }
 import ./cabinet
 import ./hand
@@ -22,9 +22,6 @@ pub type Sheet =
   | backup
 
 pub var current: Sheet? = none
-
-// What each side's form opens with, while the die that it sketched is in the trial.
-var sketches = Map<Side, Sketch>()
 
 // Unlike `open`, this leaves the latest notice on the screen.
 fn show(sheet: Sheet?) {
@@ -97,13 +94,9 @@ pub fn pick(side: Side, picked: Pick) {
   close()
 }
 
-pub fn try_sketch(side: Side, described: Description) {
-  claim never uses Storage
-
-  @sketches[side] = described.sketch()
-  pick(side, :fresh(described.telltale))
-}
-
 pub fn edit_pick(side: Side, picked: Pick) {
-  open(if picked is :known(id) { :die(side, id) } else { :fresh_die(side, @sketches[side]) })
+  open(match picked {
+    :known(id) => :die(side, id)
+    :fresh(telltale, is_name_offered) => :fresh_die(side, telltale.sketch(is_name_offered))
+  })
 }

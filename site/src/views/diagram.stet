@@ -121,7 +121,7 @@ view DieMarker(marker: Marker) {
   <button
     id={marker.id}
     class="plain marker {marker.side.name}"
-    class.fresh={marker.pick is :fresh(_)}
+    class.fresh={marker.pick is :fresh(_, _)}
     aria-label="{marker.side.title}: {marker.telltale.name}"
     aria-pressed={is_picked}
     style.--top={marker.top}

@@ -1,5 +1,5 @@
 // Describing a die: its name, and the mark that's drawn on it.
-import ../rules/dies { Description, DieId, Flaw, Side, Sketch, Spot, Telltale, spelling }
+import ../rules/dies { DieId, Flaw, Side, Sketch, Spot, Telltale }
 import ../rules/layout { marker_id }
 import ../rules/listings { list_dies }
 import ../rules/names { read_name, suggest_name }
@@ -12,16 +12,20 @@ import ./mark_picker { MarkPicker }
 import ./sheet_parts { SheetBody }
 
 pub view FreshDie(side: Side, start: Sketch) {
+  var sketch = start
+
   <DieForm
     title="A new {side.name} die"
     button="Try this die"
     side={side}
-    start={start}
-    on.save={sheets.try_sketch(side, value)}
+    sketch={edit @sketch}
+    on.save={sheets.pick(side, :fresh(value, is_name_offered: @sketch.is_unnamed()))}
   />
 }
 
 pub view RenameDie(side: Side, id: DieId) {
+  var sketch = cabinet.owned.telltale(:known(id)).sketch()
+
   fn rename(telltale: Telltale) {
     if not cabinet.make(:rename(id, telltale)) { return }
     hand.follow(marker_id(:known(id), side))
@@ -32,9 +36,9 @@ pub view RenameDie(side: Side, id: DieId) {
     title="Rename this die"
     button="Save"
     side={side}
-    start={cabinet.owned.telltale(:known(id)).sketch()}
+    sketch={edit @sketch}
     renamed={id}
-    on.save={rename(value.telltale)}
+    on.save={rename(value)}
   />
 }
 
@@ -42,30 +46,28 @@ view DieForm(
   title: Str,
   button: Str,
   side: Side,
-  start: Sketch,
+  edit sketch: Sketch,
   renamed: DieId? = none,
-  on.save: Description,
+  on.save: Telltale,
 ) {
-  var sketch = start
+  var start = @sketch
   var problem: Text? = none
   live suggestion = suggest_name(@sketch.flaw, @sketch.spot, cabinet.owned, side, renamed: renamed)
 
   fn save() {
-    is_name_offered = spelling(@sketch.name).is_empty()
-    typed = if is_name_offered { @suggestion } else { @sketch.name }
+    typed = if @sketch.is_unnamed() { @suggestion } else { @sketch.name }
     name = read_name(typed, cabinet.owned, side, renamed: renamed) catch bad {
       @problem = bad.reason
       Window.focus("die-name")
       return
     }
 
-    telltale = Telltale { name, flaw: @sketch.flaw, spot: @sketch.spot }
-    on.save(Description { telltale, is_name_offered })
+    on.save(Telltale { name, flaw: @sketch.flaw, spot: @sketch.spot })
   }
 
   is_fresh = renamed is none
 
-  <form class.edited={@sketch != start} on.submit={save()} on.input={@problem = none}>
+  <form class.edited={@sketch != @start} on.submit={save()} on.input={@problem = none}>
     <SheetBody title={title} lists_dies={is_fresh}>
       <label>
         "Name"
