@@ -3,6 +3,7 @@ import json { Json }
 import ./coins { Coin, Correction, Face, has_returned, is_same_coin }
 import ./dies { Die, DieId, Pick, Side, Telltale, adds_no_namesakes, name_key }
 import ./merges { fits, has_followed_merges, leads_to_standing, stands, still_lead_to_standing }
+import ./names { namesake }
 import ./outcomes
 
 pub type Refusal =
@@ -69,13 +70,8 @@ pub fn Collection.has_standing(self, id: DieId, side: Side) -> Bool { stands(@di
 pub fn Collection.accepts(self, pick: Pick, side: Side) -> Bool {
   match pick {
     :known(id) => @has_standing(id, side)
-    :fresh(telltale, _) => @is_free(telltale.name, side)
+    :fresh(telltale, _) => namesake(telltale.name, self, side) is none
   }
-}
-
-fn Collection.is_free(self, name: Str, side: Side, renamed: DieId? = none) -> Bool {
-  wanted = name_key(name)
-  @dies.all((id, die) => die.side != side or renamed == id or name_key(die.telltale.name) != wanted)
 }
 
 pub fn Collection.telltale(self, pick: Pick) -> Telltale {
@@ -107,7 +103,8 @@ pub fn Collection.keep(edit self, front: Pick, back: Pick) -> Coin {
       })
   }
 
-  if not (@accepts(front, :front) and @accepts(back, :back)) { fail Refusal.no_such_die }
+  if not @accepts(front, :front) { fail refusal_of(front) }
+  if not @accepts(back, :back) { fail refusal_of(back) }
   if @next_coin == Int.max_value() { fail Refusal.no_coin_number }
   fresh_count = [front, back].count(pick => pick is :fresh(_, _))
   if @next_die > Int.max_value() - fresh_count { fail Refusal.no_die_number }
@@ -118,6 +115,11 @@ pub fn Collection.keep(edit self, front: Pick, back: Pick) -> Coin {
   @coins.push(coin)
   @next_coin += 1
   coin
+}
+
+table refusal_of(pick: Pick) -> Refusal {
+  :known(_)    => :no_such_die
+  :fresh(_, _) => :name_taken
 }
 
 fn Collection.admit(edit self, pick: Pick, side: Side) -> DieId {
@@ -141,8 +143,7 @@ pub fn Collection.rename(edit self, id: DieId, telltale: Telltale) {
   claim if succeeds { @dies.get(id)?.telltale == telltale }
 
   die = @dies.get(id) else fail Refusal.no_such_die
-  is_new_name = telltale.name != die.telltale.name
-  if is_new_name and not @is_free(telltale.name, die.side, renamed: id) { fail Refusal.name_taken }
+  if namesake(telltale.name, self, die.side, renamed: id) is not none { fail Refusal.name_taken }
   @dies[id] = Die { ..die, telltale }
   proof still_lead_to_standing(old @dies, @dies)
 }

@@ -30,6 +30,13 @@ test "a coin with two fronts or two backs is refused, and leaves no die behind" 
   expect collection == two_coins()
 }
 
+test "a fresh die is refused if another of its side has its name" {
+  var collection = two_coins()
+  expect collection.keep(fresh("CURL"), fresh("Halo")) fails Refusal.name_taken
+  expect collection.keep(fresh("Eye"), fresh("Cross")) fails Refusal.name_taken
+  expect collection == two_coins()
+}
+
 test "a die can't be renamed after another of its side, even a merged one" {
   var collection = two_coins()
   if each(true, false) { collection.merge(curl, crown) }

@@ -1,21 +1,35 @@
-// Naming a die, and listing the others that it has been known as.
+// Which names a die can be given, and listing the others that it has been known as.
 import unicode
 import ./collection { Collection }
 import ./dies { Die, DieId, Flaw, Name, Side, Spot, max_name_length, name_key }
 
 pub data BadName { reason: Text }
 
-// The dies whose names are taken. Merged dies keep theirs, since they may come back. `renamed` may
-// keep its own.
-fn rivals(owned: Collection, side: Side, renamed: DieId?) -> List<Die> {
-  claim every id, die in owned.dies { die.side != side or renamed == id or result.has(die) }
-
-  var found = List<Die>()
-  for id, die in owned.dies {
-    if die.side == side and renamed != id { found.push(die) }
+// The names that the other dies of a side have, by their keys, each with the first die that has it.
+// Merged dies keep theirs, since they may come back.
+fn taken_names(owned: Collection, side: Side, renamed: DieId?) -> Map<Text, Die> {
+  claim every key: Text {
+    result.has(key) == (any id, die in owned.dies {
+      die.side == side and renamed != id and name_key(die.telltale.name) == key
+    })
   }
 
-  found
+  var taken = Map<Text, Die>()
+  for id, die in owned.dies {
+    if die.side == side and renamed != id {
+      _ = taken.get_or_insert(name_key(die.telltale.name), die)
+    }
+  }
+
+  taken
+}
+
+// The die that stops a new die, or `renamed`, from being given this name. If there's none, the name
+// is free.
+pub fn namesake(name: Str, owned: Collection, side: Side, renamed: DieId? = none) -> Die? {
+  // A die can always keep its name, even in a collection that was saved with that name twice.
+  if renamed is some(id) and owned.dies.get(id)?.telltale.name == name { return none }
+  taken_names(owned, side, renamed).get(name_key(name))
 }
 
 // A name for someone who has no hand free to type one.
@@ -30,7 +44,7 @@ pub fn suggest_name(
     die.side != side or renamed == id or name_key(die.telltale.name) != name_key(result)
   }
 
-  taken = Set.of(rivals(owned, side, renamed).map(die => name_key(die.telltale.name)))
+  taken = taken_names(owned, side, renamed)
   usual = "{flaw.label} at {spot.label.lower_ascii()}"
   var name = copy usual, number = 1
   while taken.has(name_key(name)) {
@@ -45,27 +59,19 @@ pub fn suggest_name(
 }
 
 pub fn read_name(typed: Str, owned: Collection, side: Side, renamed: DieId? = none) -> Name {
-  claim if succeeds and not is_own_name(result, owned, renamed) {
-    every id, die in owned.dies { renamed == id or not die.is_called(result, side) }
+  claim if succeeds {
+    (renamed is some(id) and owned.dies.get(id)?.telltale.name == result)
+      or (every id, die in owned.dies { renamed == id or not die.is_called(result, side) })
   }
 
   name = Name.of(unicode.trim(typed).words().list().join(" "))
     else fail BadName { reason: "Use 1 to {max_name_length} letters, so that it fits the diagram." }
-  if is_own_name(name, owned, renamed) { return name }
-  wanted = name_key(name)
-  for die in rivals(owned, side, renamed) {
-    if name_key(die.telltale.name) == wanted {
-      kind = if die.merged_into is none { side.name } else { "merged" }
-      fail BadName { reason: "You already have a {kind} die called {die.telltale.name}." }
-    }
+  if namesake(name, owned, side, renamed) is some(die) {
+    kind = if die.merged_into is none { side.name } else { "merged" }
+    fail BadName { reason: "You already have a {kind} die called {die.telltale.name}." }
   }
 
   name
-}
-
-// A die can always keep its name, even in a collection that was saved with that name twice.
-fn is_own_name(name: Str, owned: Collection, renamed: DieId?) -> Bool {
-  renamed is some(id) and owned.dies.get(id) is some(die) and die.telltale.name == name
 }
 
 // The dies that were merged into a standing one, and then those that had been merged into them.
