@@ -7,7 +7,7 @@ import ./findings { examine, headline_for }
 import ./ladders { arrange }
 import ./layout { lay_out }
 import ./listings { list_dies }
-import ./names { merged_dies }
+import ./merges { merged_dies }
 import ./searches { Match, Query, search }
 import ./trials { Trial }
 

@@ -3,8 +3,7 @@
 import ./coins { Coin }
 import ./collection { Collection }
 import ./dies { DieId, name_key }
-import ./merges { end_of_merges }
-import ./searches { holder }
+import ./merges { follow_merges, holder }
 
 // A search that's just "No." and a number.
 pub data NumberSearch { number: Int, typed: Text }
@@ -43,17 +42,4 @@ pub fn merged_names(owned: Collection) -> Map<DieId, List<Text>> {
   }
 
   found
-}
-
-fn follow_merges(owned: Collection, start: DieId) -> DieId {
-  claim result == holder(owned, start)
-
-  var id = start
-  for visited in 0..owned.dies.size {
-    invariant holder(owned, start) == end_of_merges(owned.dies, id, owned.dies.size - visited)
-
-    id = owned.dies.get(id)?.merged_into else return id
-  }
-
-  id
 }

@@ -1,8 +1,80 @@
-// What has to be true of the merges that the dies record, and of the coins that those have moved.
+// Following merges. A merged die records the one that it went into, so the merges form trees, each
+// with a die on the diagram at its root. `holder` and `follow_merges` go from any die to its root.
+// `merged_dies` and `family_of` go the other way, and list just the dies that a root holds.
+//
+// After those comes what has to be true of the merges, and of the coins that they have moved.
 import ./coins { Face }
-import ./dies { Die, DieId, Side }
+import ./collection { Collection }
+import ./dies { Die, DieId, Side, spelling }
 
 part proofs/merges
+
+// The die on the diagram that a die is, or has been merged into, however many merges back.
+pub spec fn holder(owned: Collection, id: DieId) -> DieId {
+  end_of_merges(owned.dies, id, owned.dies.size)
+}
+
+// Works out `holder`, which only a claim can call.
+pub fn follow_merges(owned: Collection, start: DieId) -> DieId {
+  claim result == holder(owned, start)
+
+  var id = start
+  for visited in 0..owned.dies.size {
+    invariant holder(owned, start) == end_of_merges(owned.dies, id, owned.dies.size - visited)
+
+    id = owned.dies.get(id)?.merged_into else return id
+  }
+
+  id
+}
+
+// The dies that were merged into a standing one, and then those that had been merged into them.
+pub fn merged_dies(owned: Collection, kept: DieId) -> List<DieId> {
+  claim every id: DieId {
+    result.has(id)
+      == (owned.dies.get(id)?.merged_into is some(next) and (next == kept or result.has(next)))
+  }
+
+  var direct = List<DieId>()
+  for id, die in owned.dies {
+    invariant every other: DieId {
+      direct.has(other) == (not _rest.has(other) and owned.dies.get(other)?.merged_into == kept)
+    }
+
+    if die.merged_into == kept { direct.push(id) }
+  }
+
+  var indirect = List<DieId>()
+  for at, id in direct {
+    invariant every other: DieId {
+      indirect.has(other)
+        == (owned.dies.get(other)?.merged_into is some(next)
+          and (direct[..at].has(next) or indirect.has(next)))
+    }
+
+    indirect += merged_dies(owned, id)
+  }
+
+  direct + indirect
+}
+
+// A die, and then those that have been merged into it, by name.
+pub fn family_of(owned: Collection, kept: DieId) -> List<DieId> {
+  proved require owned.dies.get(kept) is some(die) and die.merged_into is none
+  claim result.first() == kept
+  claim every id: DieId {
+    result.has(id) == (owned.dies.has(id) and holder(owned, id) == kept)
+  }
+
+  merged = merged_dies(owned, kept)
+  prove every id, _ in owned.dies {
+    (id == kept or merged.has(id)) == (holder(owned, id) == kept)
+  } by {
+    merges_end_there(owned, kept, merged, id, owned.dies.size)
+  }
+
+  [kept] + merged.sorted_by(id => spelling(owned.name(id)))
+}
 
 // A die stands while it's on the diagram in its own right, and not merged into another.
 pub fn stands(all_dies: Map<DieId, Die>, id: DieId, side: Side) -> Bool {
@@ -34,7 +106,7 @@ pub spec fn reaches_standing(all_dies: Map<DieId, Die>, id: DieId, side: Side, l
 }
 
 // Where a die's merges end, after visiting at most `limit` dies.
-pub spec fn end_of_merges(all_dies: Map<DieId, Die>, id: DieId, limit: Int) -> DieId {
+spec fn end_of_merges(all_dies: Map<DieId, Die>, id: DieId, limit: Int) -> DieId {
   claim every side: Side {
     if reaches_standing(all_dies, id, side, limit) { stands(all_dies, result, side) }
   }

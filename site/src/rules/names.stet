@@ -1,4 +1,4 @@
-// Which names a die can be given, and listing the others that it has been known as.
+// Which names a die can be given, and the one that it's offered.
 import unicode
 import ./collection { Collection }
 import ./dies { Die, DieId, Flaw, Name, Side, Spot, max_name_length, name_key }
@@ -72,34 +72,4 @@ pub fn read_name(typed: Str, owned: Collection, side: Side, renamed: DieId? = no
   }
 
   name
-}
-
-// The dies that were merged into a standing one, and then those that had been merged into them.
-pub fn merged_dies(owned: Collection, kept: DieId) -> List<DieId> {
-  claim every id: DieId {
-    result.has(id)
-      == (owned.dies.get(id)?.merged_into is some(next) and (next == kept or result.has(next)))
-  }
-
-  var direct = List<DieId>()
-  for id, die in owned.dies {
-    invariant every other: DieId {
-      direct.has(other) == (not _rest.has(other) and owned.dies.get(other)?.merged_into == kept)
-    }
-
-    if die.merged_into == kept { direct.push(id) }
-  }
-
-  var indirect = List<DieId>()
-  for at, id in direct {
-    invariant every other: DieId {
-      indirect.has(other)
-        == (owned.dies.get(other)?.merged_into is some(next)
-          and (direct[..at].has(next) or indirect.has(next)))
-    }
-
-    indirect += merged_dies(owned, id)
-  }
-
-  direct + indirect
 }

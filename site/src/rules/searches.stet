@@ -1,8 +1,7 @@
 // Finding a die by its mark and its name, or by those of any die that was merged into it.
 import ./collection { Collection }
 import ./dies { DieId, Flaw, Side, Sketch, Spot, Telltale, name_key, spelling }
-import ./merges { end_of_merges, reaches_standing }
-import ./names { merged_dies }
+import ./merges { family_of, holder }
 
 // A part that's left out matches every die.
 pub data Query { words: Text = "", flaw: Flaw? = none, spot: Spot? = none }
@@ -33,11 +32,6 @@ fn Query.closeness(self, telltale: Telltale) -> Closeness? {
   distance = (spot.column - telltale.spot.column).abs() + (spot.row - telltale.spot.row).abs()
   if distance == 0 { return :exact }
   if distance == 1 and @flaw is not none { :close_by } else { none }
-}
-
-// The die on the diagram that a die is, or has been merged into, however many merges back.
-pub spec fn holder(owned: Collection, id: DieId) -> DieId {
-  end_of_merges(owned.dies, id, owned.dies.size)
 }
 
 pub spec fn is_named(owned: Collection, kept: DieId, words: Str) -> Bool {
@@ -123,41 +117,6 @@ fn match_die(owned: Collection, side: Side, kept: DieId, query: Query) -> Match?
     id: kept,
     closeness: if exact is none { :close_by } else { :exact },
     alias: if marked == kept { none } else { marked },
-  }
-}
-
-// A die, and then those that have been merged into it, by name.
-fn family_of(owned: Collection, kept: DieId) -> List<DieId> {
-  proved require owned.dies.get(kept) is some(die) and die.merged_into is none
-  claim result.first() == kept
-  claim every id: DieId {
-    result.has(id) == (owned.dies.has(id) and holder(owned, id) == kept)
-  }
-
-  merged = merged_dies(owned, kept)
-  prove every id, _ in owned.dies {
-    (id == kept or merged.has(id)) == (holder(owned, id) == kept)
-  } by {
-    merges_end_there(owned, kept, merged, id, owned.dies.size)
-  }
-
-  [kept] + merged.sorted_by(id => spelling(owned.name(id)))
-}
-
-// A die is among those merged into `kept` just if the next die of its walk is, or is `kept`.
-proof fn merges_end_there(owned: Collection, kept: DieId, merged: [DieId], id: DieId, limit: Int) {
-  require owned.dies.get(kept) is some(die) and die.merged_into is none
-  require every other: DieId {
-    merged.has(other)
-      == (owned.dies.get(other)?.merged_into is some(next) and (next == kept or merged.has(next)))
-  }
-
-  require owned.dies.has(id) and reaches_standing(owned.dies, id, owned.dies[id].side, limit)
-  claim (id == kept or merged.has(id)) == (end_of_merges(owned.dies, id, limit) == kept)
-  decreases limit
-
-  if owned.dies[id].merged_into is some(next) {
-    merges_end_there(owned, kept, merged, next, limit - 1)
   }
 }
 

@@ -2,7 +2,7 @@
 import icons { Icon }
 import ../rules/changes { Change }
 import ../rules/dies { DieId, Side }
-import ../rules/names { merged_dies }
+import ../rules/merges { merged_dies }
 import ../state/cabinet
 import ../state/sheets
 import ./sheet_parts { DieSummary, SheetBody }

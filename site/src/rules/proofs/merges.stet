@@ -68,3 +68,20 @@ proof fn visits_no_die_twice(
     pigeonhole(visited + [id], it => it, all_dies.keys())
   }
 }
+
+// A die is among those merged into `kept` just if the next die of its walk is, or is `kept`.
+proof fn merges_end_there(owned: Collection, kept: DieId, merged: [DieId], id: DieId, limit: Int) {
+  require owned.dies.get(kept) is some(die) and die.merged_into is none
+  require every other: DieId {
+    merged.has(other)
+      == (owned.dies.get(other)?.merged_into is some(next) and (next == kept or merged.has(next)))
+  }
+
+  require owned.dies.has(id) and reaches_standing(owned.dies, id, owned.dies[id].side, limit)
+  claim (id == kept or merged.has(id)) == (end_of_merges(owned.dies, id, limit) == kept)
+  decreases limit
+
+  if owned.dies[id].merged_into is some(next) {
+    merges_end_there(owned, kept, merged, next, limit - 1)
+  }
+}
