@@ -3,6 +3,7 @@ import json
 import random
 import test_tabs { BoundingBox, BrowserTab, css, open_blank_tab, wait }
 import ./rules/changes { Change, apply }
+import ./rules/coins { Correction }
 import ./rules/collection { Collection }
 import ./rules/dies { Flaw, Spot }
 import ./rules/sample { sample_collection }
@@ -168,7 +169,7 @@ pub fn open_coin(number: Int) -> BrowserTab {
 // Stops at the question about removing coin 1.
 pub fn ask_about_long_note() -> BrowserTab {
   var owned = sample_collection()
-  owned.write_note(1, "W".repeat(600))
+  owned.correct(1, Correction { note: "W".repeat(600) })
   tab = open_small_phone()
   store(tab, owned)
   press(tab, ["My coins", "Edit coin 1", "Remove this coin"])

@@ -6,6 +6,7 @@ import ./helpers {
   open_small_phone, press, saved_text, screens, seed_count, store, text_of, try_pair, verdict,
 }
 import ./rules/builders { sample_with_duplicates }
+import ./rules/coins { Correction }
 import ./rules/dies { Telltale }
 
 with test_tabs
@@ -40,8 +41,8 @@ test "twelve long notes can be read without losing the trial" {
   set_time_limit(120s)
   note = "Good fine, but bent.".repeat(10)
   var owned = sample_with_duplicates(List.filled(10, note))
-  owned.write_note(1, note)
-  owned.write_note(8, note)
+  owned.correct(1, Correction { note })
+  owned.correct(8, Correction { note })
   tab = open_small_phone()
   store(tab, owned)
   try_pair(tab, "Cracked crown", "Broken arm")

@@ -5,7 +5,7 @@ import ./helpers {
   begin_merge, coins_found, open_die, press, seed_count, store, text_of, try_pair, verdict,
 }
 import ./rules/builders { sample_id }
-import ./rules/coins { Coin }
+import ./rules/coins { Coin, Correction }
 import ./rules/collection { Collection }
 import ./rules/dies { DieId, Name, Telltale }
 import ./rules/sample { sample_collection }
@@ -120,8 +120,8 @@ test "whatever was merged, each row's words and each die's name find just their 
 
 test "a note is still found by its own number or plus, and a number however it's written" {
   var owned = sample_collection()
-  owned.write_note(7, "Twin of No. 5, VF+")
-  owned.write_note(10, "Ærø, 2.25 g")
+  owned.correct(7, Correction { note: "Twin of No. 5, VF+" })
+  owned.correct(10, Correction { note: "Ærø, 2.25 g" })
   tab = open_tab("/")
   store(tab, owned)
   press(tab, ["My coins"])

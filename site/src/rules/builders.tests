@@ -1,4 +1,5 @@
 // These build collections, for the tests of the rules and of the page.
+import ./coins { Correction }
 import ./collection { Collection }
 import ./dies { DieId, Name, Pick, Telltale }
 import ./sample { sample_collection }
@@ -35,7 +36,7 @@ pub fn sample_with_duplicates(notes: [Text]) -> Collection {
   first = copy owned.coins[0]
   for note in notes {
     kept = owned.keep(:known(first.front.die), :known(first.back.die))
-    owned.write_note(kept.number, note)
+    owned.correct(kept.number, Correction { note })
   }
 
   owned

@@ -243,14 +243,6 @@ pub fn Collection.correct(edit self, number: Int, correction: Correction) -> ign
   @coins[at]
 }
 
-pub fn Collection.write_note(edit self, number: Int, note: Str) {
-  claim succeeds == outcomes.has_coin(old self, number)
-  claim if fails { identical(self, old self) }
-  claim if succeeds { outcomes.writes_note(old self, self, number, note) }
-
-  @correct(number, Correction { note })
-}
-
 pub fn Collection.remove_coin(edit self, number: Int) {
   claim succeeds == outcomes.has_coin(old self, number)
   claim if fails { identical(self, old self) }

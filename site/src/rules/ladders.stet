@@ -19,8 +19,6 @@ pub fn Ladder.title(self) -> Text {
 
 pub fn Ladder.has(self, pick: Pick) -> Bool { @seats.any(seat => seat.pick == pick) }
 
-pub fn Ladder.die_count(self, side: Side) -> Int { @seats.count(seat => seat.side == side) }
-
 pub fn Ladder.height(self) -> Int { max(@rail_end(:front), @rail_end(:back)) }
 
 fn Ladder.rail_end(self, side: Side) -> Int {

@@ -5,11 +5,13 @@ fn top_of(ladder: Ladder, id: DieId) -> Int {
   ladder.seats.first_where(seat => seat.pick == :known(id))?.top else panic("it has no seat")
 }
 
+fn die_count(ladder: Ladder, side: Side) -> Int { ladder.seats.count(seat => seat.side == side) }
+
 expect [0, 25, 26, 27, 702].map(letter_at) == ["A", "Z", "AA", "AB", "AAA"]
 
 test "the sample has three chains" {
   counts = arrange(sample_collection())
-    .map(it => (it.letter else "", it.die_count(:front), it.die_count(:back), it.coin_count))
+    .map(it => (it.letter else "", die_count(it, :front), die_count(it, :back), it.coin_count))
   expect counts == [("A", 2, 2, 4), ("B", 3, 4, 6), ("C", 2, 1, 2), ("", 0, 0, 0)]
 }
 

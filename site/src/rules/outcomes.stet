@@ -1,6 +1,6 @@
 // What each change does, and all that it leaves alone. These are written apart from the code that
 // makes the changes, which is proved to agree with them.
-import ./coins { Coin, Correction, Face, has_returned, is_same_coin }
+import ./coins { Correction, Face, has_returned, is_same_coin }
 import ./collection { Collection }
 import ./dies { Die, DieId, Pick, Side, Telltale }
 
@@ -145,19 +145,6 @@ pub spec fn corrects(
 spec fn is_put_right(before: Face, after: Face, pick: DieId?) -> Bool {
   if pick is none or pick == before.die { return after == before }
   pick == after.die and after.earlier.is_empty()
-}
-
-pub spec fn writes_note(before: Collection, after: Collection, number: Int, note: Str) -> Bool {
-  identical(after.dies, before.dies)
-    and after.coins.size == before.coins.size
-    and (every at, coin in before.coins {
-      Coin { ..after.coins[at], note: coin.note } == coin
-        and (if coin.number == number {
-          after.coins[at].note == note
-        } else {
-          after.coins[at] == coin
-        })
-    })
 }
 
 pub spec fn removes_coin(before: Collection, after: Collection, number: Int) -> Bool {

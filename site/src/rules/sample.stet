@@ -1,4 +1,5 @@
 // The made-up series that the page opens with.
+import ./coins { Correction }
 import ./collection { Collection }
 import ./dies { DieId, Flaw, Name, Pick, Spot, Telltale }
 
@@ -41,7 +42,7 @@ pub fn sample_collection() -> Collection {
   for (front, back, note) in sample_coins {
     {
       coin = made.keep(front.pick(ids), back.pick(ids))
-      made.write_note(coin.number, note)
+      made.correct(coin.number, Correction { note })
       (ids[front], ids[back]) = (coin.front.die, coin.back.die)
     } catch _ {
       panic("each sample coin has one front and one back")
