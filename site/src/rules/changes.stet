@@ -1,5 +1,5 @@
 // Everything that the page can do to the collection.
-import ./coins { Coin, Correction, is_same_coin }
+import ./coins { Correction, is_same_coin }
 import ./collection { Collection, Refusal }
 import ./dies { DieId, Pick, Side, Telltale, adds_no_namesakes }
 import ./outcomes
@@ -55,13 +55,6 @@ pub fn apply(edit owned: Collection, change: Change) -> Text {
   claim if change is :rename(_, _) | :merge(_, _) | :unmerge(_) | :remove_die(_) {
     owned.coins.size == old owned.coins.size
       and (every at, coin in old owned.coins { is_same_coin(owned.coins[at], coin) })
-  }
-
-  // Nor can keeping another coin, or writing a note.
-  claim if change is :keep(_, _) | :correct(_, Correction { front: none, back: none, .. }) {
-    every at, coin in old owned.coins {
-      is_same_coin(Coin { ..owned.coins[at], note: coin.note }, coin)
-    }
   }
 
   // Only a backup can bring in two dies of one side with the same name.

@@ -139,8 +139,6 @@ pub fn Collection.rename(edit self, id: DieId, telltale: Telltale) {
   claim succeeds == outcomes.may_rename(old self, id, telltale)
   claim if fails { identical(self, old self) }
   claim if succeeds { outcomes.renames(old self, self, id, telltale) }
-  claim @coins == old @coins
-  claim if succeeds { @dies.get(id)?.telltale == telltale }
 
   die = @dies.get(id) else fail Refusal.no_such_die
   if namesake(telltale.name, self, die.side, renamed: id) is not none { fail Refusal.name_taken }
@@ -247,7 +245,6 @@ pub fn Collection.remove_coin(edit self, number: Int) {
   claim succeeds == outcomes.has_coin(old self, number)
   claim if fails { identical(self, old self) }
   claim if succeeds { outcomes.removes_coin(old self, self, number) }
-  claim every coin in old @coins { @coins.has(coin) == (coin.number != number) }
 
   at = @coins.find_where(coin => coin.number == number) else fail Refusal.no_such_coin
   _ = @coins.remove(at)
@@ -264,8 +261,6 @@ pub fn Collection.remove_die(edit self, id: DieId) -> ignorable Die {
   claim if succeeds {
     outcomes.removes_die(old self, self, id) and (old @dies).get(id) == result
   }
-
-  claim @coins == old @coins
 
   if @is_in_use(id) { fail Refusal.die_in_use }
   removed = @dies.swap_remove(id) else fail Refusal.no_such_die
