@@ -14,15 +14,12 @@ import ./sheet_parts { SheetBody }
 pub view FindDie(side: Side) {
   var query = Query {}
 
-  <SheetBody title="Which {side.name} die is it?" lists_dies={true}>
-    <p>"Pick a telltale, a spot on the penny, or both."</p>
-    <DieList
-      side={side}
-      query={edit @query}
-      partner={hand.trial.pick(side.other())}
-      on.pick={sheets.pick(side, :known(value))}
-    />
-  </SheetBody>
+  <WhichDie
+    side={side}
+    query={edit @query}
+    partner={hand.trial.pick(side.other())}
+    on.pick={sheets.pick(side, :known(value))}
+  />
   <div class="pair">
     <button on.click={sheets.close()}>"Cancel"</button>
     <button class="primary" on.click={sheets.open(:fresh_die(side, @query.sketch()))}>
@@ -35,11 +32,15 @@ pub view FindDie(side: Side) {
 pub view ChangeDie(side: Side) {
   var query = Query {}
 
+  <WhichDie side={side} query={edit @query} on.pick={sheets.pick_for_coin(value)}/>
+  <div class="pair"><button on.click={sheets.leave()}>"Cancel"</button></div>
+}
+
+view WhichDie(side: Side, edit query: Query, partner: Pick? = none, on.pick: DieId) {
   <SheetBody title="Which {side.name} die is it?" lists_dies={true}>
     <p>"Pick a telltale, a spot on the penny, or both."</p>
-    <DieList side={side} query={edit @query} on.pick={sheets.pick_for_coin(value)}/>
+    <DieList side={side} query={edit @query} partner={partner} on.pick={on.pick(value)}/>
   </SheetBody>
-  <div class="pair"><button on.click={sheets.leave()}>"Cancel"</button></div>
 }
 
 pub view DieList(
