@@ -1,6 +1,9 @@
 // Picking two dies, and reading the verdict.
 import test_tabs { css, open_tab }
-import ./helpers { drawn_lines, sample_lines, text_of, try_pair, verdict }
+import ./helpers {
+  drawn_lines, open_small_phone, press, sample_lines, sample_totals, text_of, totals, try_pair,
+  verdict,
+}
 
 with test_tabs
 
@@ -41,4 +44,25 @@ test "a second front takes the place of the first, and a second tap lets go" {
   try_pair(tab, "Ring nose", "Low moon")
   expect text_of(tab, ".marker[aria-pressed=true]") == "Low moon"
   expect tab.is_visible("Now tap its front die.")
+}
+
+test "README.md's example runs as it's shown" {
+  set_time_limit(120s)
+  tab = open_small_phone()
+  expect totals(tab) == sample_totals and tab.is_visible("Coin in hand? Tap its two dies.")
+  press(tab, ["Front: Cracked crown"])
+  expect tab.is_visible("Now tap its back die.")
+  press(tab, ["Back: Broken arm"])
+  expect verdict(tab)
+    == "Duplicate | You own 2 of this pair: No. 1 (Grandad's, worn smooth), No. 8 (Clipped)."
+  press(tab, ["Dismiss", "Front: Long curl", "Back: Little cross"])
+  expect verdict(tab)
+    == "New pairing | Both dies are in Chain B, but you have no coin of this pair."
+  press(tab, ["Front: Ring nose"])
+  expect verdict(tab) == "Bridge! | Joins Chain A and Chain B into one chain of 11 dies."
+  press(tab, ["Keep coin"])
+  expect tab.is_visible("Kept coin No. 13, joining two chains.")
+  expect totals(tab) == "13 coins · 14 dies · 2 chains"
+  press(tab, ["More", "Undo last change"])
+  expect totals(tab) == sample_totals and drawn_lines(tab) == sample_lines
 }
